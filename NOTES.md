@@ -1,0 +1,19 @@
+# Notes
+
+## Open questions
+- **Are the months Gregorian or Bikram Sambat?** The spec doesn't say. They're Gregorian, and every
+  heading says AD, because the lengths of Bikram Sambat months are announced officially and the spec
+  gives none. A Bikram Sambat year needs the tables of two AD years, from April to April.
+- **Which astronomy does the official calendar follow?** The drafts approximate the sun and moon as
+  they're observed. A calendar that's reckoned by the Surya Siddhanta can put a boundary hours away
+  from that, and the margin of doubt doesn't cover such a gap.
+
+## Rules that must always hold
+1. Every date gets the tithi that's in effect at its sunrise.
+2. A tithi ends when the moon has gained another twelve degrees on the sun, and the next one begins
+   at that same second.
+3. Every skipped or doubled tithi is pointed out, and follows from the sunrise and boundary times
+   that are printed beside it.
+4. A date with a boundary too near its sunrise to trust is always marked for the editor.
+5. The old and new methods agree except at those close calls, and no difference goes unreported.
+6. Every table says that it's a draft, to be checked against the official calendar.
