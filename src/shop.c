@@ -1,0 +1,18 @@
+// The C side of shop.stet. It only converts between Stet's whole numbers and the old module's units.
+// files: legacy
+// cc: -O2 -Ilegacy legacy/panchanga.c -lm
+#include <math.h>
+#include "panchanga.h"
+#include "stet.h"
+
+static const double seconds_per_day = 86400;
+
+// An angle just short of a full circle rounds up to one, which is 0.
+static int64_t to_angle(double degrees) { return llround(degrees * 1e6) % 360000000; }
+
+static Longitudes shop_longitudes(int64_t at) {
+  double when = at / seconds_per_day;
+  return (Longitudes){.sun = to_angle(sun_longitude(when)), .moon = to_angle(moon_longitude(when))};
+}
+
+static int64_t shop_sunrise(int64_t day) { return llround(sunrise_time(day) * seconds_per_day); }

@@ -1,0 +1,22 @@
+// These tests call the real C code, in its sandbox.
+
+import ./helpers { date, utc }
+
+// Meeus's examples 25.a and 47.a are at midnight in uniform time, a minute ahead of UTC in 1992.
+test "the sun and the moon are within a hundredth of a degree of the textbook's examples" {
+  expect (Shop.longitudes(utc("1992-10-12T23:59:01")).sun - 199_904_190).abs() < degree / 100
+  expect (Shop.longitudes(utc("1992-04-11T23:59:01")).moon - 133_162_655).abs() < degree / 100
+}
+
+test "the sun rises in Kathmandu within two minutes of its known times" {
+  (day, hour, minute) = each(
+    ("2024-01-10", 6, 56),
+    ("2024-03-20", 6, 7),
+    ("2024-06-21", 5, 9),
+    ("2024-09-22", 5, 52),
+    ("2024-12-21", 6, 50),
+  )
+
+  known = hour * clock.hour + minute * clock.minute
+  expect (Shop.sunrise(date(day).day_number()) - known).abs() <= 2 * clock.minute
+}
