@@ -13,6 +13,7 @@
 #define ZONE (5.75 / 24.0)    /* how far Nepal Time is ahead of UTC, in days */
 #define HORIZON (-0.833)      /* the height of the sun's center at sunrise, after refraction */
 #define NOON_2000 10957.5     /* the formulas' epoch, in days from 1970 */
+#define STEPS_PER_DAY 144.0   /* the reckoning advances ten minutes at a time */
 
 /* The largest periodic terms of the moon's longitude. Each is `degrees` times the sine of a sum of
  * multiples of four angles. Those that are left out are under 0.003 degrees each.
@@ -116,4 +117,28 @@ double sunrise_time(long day)
 {
   double estimate = sunrise_for_sun_at(day + 0.25);
   return sunrise_for_sun_at(day + estimate);
+}
+
+/* How far the moon is ahead of the sun, in degrees from 0 to 360. */
+static double moon_lead(double when)
+{
+  return within_circle(moon_longitude(when) - sun_longitude(when));
+}
+
+void reckon_tithis(long first_day, long count, int *tithis)
+{
+  long step = 0, i;
+  int tithi = (int)(moon_lead(first_day) / 12.0) % 30 + 1;
+
+  for (i = 0; i < count; i++) {
+    double sunrise = i + sunrise_time(first_day + i);
+
+    while ((step + 1) / STEPS_PER_DAY <= sunrise) {
+      double past_end;
+      step++;
+      past_end = within_circle(moon_lead(first_day + step / STEPS_PER_DAY) - 12.0 * tithi);
+      if (past_end < 180.0) tithi = tithi % 30 + 1;
+    }
+    tithis[i] = tithi;
+  }
 }

@@ -16,4 +16,9 @@ double moon_longitude(double when);
 /* When the top of the sun appears over a level horizon, as a fraction of the day. */
 double sunrise_time(long day);
 
+/* Fills `tithis` with the tithi, from 1 to 30, of each of `count` days that start with `first_day`.
+ * It advances in steps of ten minutes, and each day takes the tithi of its last step before sunrise.
+ */
+void reckon_tithis(long first_day, long count, int *tithis);
+
 #endif

@@ -16,3 +16,12 @@ static Longitudes shop_longitudes(int64_t at) {
 }
 
 static int64_t shop_sunrise(int64_t day) { return llround(sunrise_time(day) * seconds_per_day); }
+
+static IntList shop_old_tithis(int64_t first, int64_t count) {
+  int *tithis = stet_allocate(count * sizeof *tithis);
+  reckon_tithis(first, count, tithis);
+
+  IntList result = {0};
+  for (int64_t i = 0; i < count; i++) stet_push(&result, tithis[i]);
+  return result;
+}

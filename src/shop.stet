@@ -5,6 +5,7 @@
 
 import time { DayNumber }
 import ./clock { Time }
+import ./tithi { Tithi }
 
 // Angles are whole millionths of a degree. The moon gains about 140 of them on the sun in a second.
 pub const degree = 1_000_000
@@ -18,4 +19,8 @@ pub type SunriseTime = Int where 4 * clock.hour <= it <= 8 * clock.hour
 pub port Shop {
   longitudes(at: Time) readonly -> Longitudes
   sunrise(day: DayNumber) readonly -> SunriseTime
+
+  // The old reckoning, which advances in fixed steps: the tithi of each of `count` dates.
+  old_tithis(first: DayNumber, count: Size) readonly -> List<Tithi>
+    guarded claim result.size == count
 }

@@ -20,3 +20,20 @@ test "the sun rises in Kathmandu within two minutes of its known times" {
   known = hour * clock.hour + minute * clock.minute
   expect (Shop.sunrise(date(day).day_number()) - known).abs() <= 2 * clock.minute
 }
+
+test "the old reckoning gives festivals their tithis" {
+  (day, expected) = each(
+    ("2024-05-23", "Shukla 15 Purnima"),   // Buddha Jayanti
+    ("2024-09-02", "Krishna 15 Aunsi"),    // Kushe Aunsi
+    ("2024-09-06", "Shukla 3 Tritiya"),    // Teej
+    ("2024-10-03", "Shukla 1 Pratipada"),  // Ghatasthapana
+  )
+
+  expect Shop.old_tithis(date(day).day_number(), 1).map(tithi.name) == [expected]
+}
+
+test "the old reckoning doesn't depend on the date that it starts from" (later: u8) {
+  first = date("2028-01-01").day_number()
+  count = Int(later) % 40
+  expect Shop.old_tithis(first, 40)[count..] == Shop.old_tithis(first + count, 40 - count)[..]
+}
