@@ -7,8 +7,8 @@ pub const minute = 60
 pub const hour = 60 * minute
 pub const day = 24 * hour
 
-// Seconds since 1970 began in Nepal Time.
-pub type Time = Int
+// Seconds since 1970 began in Nepal Time. The range holds any Moment.
+pub type Time = Int where -(1 << 40) <= it <= 1 << 40
 
 pub fn midnight(number: DayNumber) -> Time { number * day }
 

@@ -3,6 +3,10 @@
 // Tithi 1 begins at the new moon, and tithi 16 at the full moon.
 pub type Tithi = Int where 1 <= it <= 30
 
+pub fn next(tithi: Tithi) -> Tithi { tithi % 30 + 1 }
+
+expect next(1) == 2 and next(30) == 1
+
 const day_names: [Str; 14] = [
   "Pratipada", "Dwitiya", "Tritiya", "Chaturthi", "Panchami", "Shashthi", "Saptami",
   "Ashtami", "Navami", "Dashami", "Ekadashi", "Dwadashi", "Trayodashi", "Chaturdashi",

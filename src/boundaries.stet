@@ -1,0 +1,108 @@
+// The new reckoning, which solves for the second at which each tithi begins.
+
+import ./clock { Time }
+import ./shop { Angle, Longitudes, Shop, degree }
+import ./tithi { Tithi }
+
+const circle = 360 * degree
+const tithi_angle = 12 * degree
+
+// A real tithi lasts from about 20 to 27 hours, so its end is looked for between these.
+pub const shortest = 18 * clock.hour
+pub const longest = 28 * clock.hour
+
+// A tithi is in effect from the second `begins` up to, but not including, the second `ends`.
+pub data Span { tithi: Tithi, begins: Time, ends: Time } where shortest <= ends - begins <= longest
+
+pub fn Span.holds(self, at: Time) -> Bool { @begins <= at < @ends }
+
+// The C module's moon didn't reach a boundary at anything like a real moon's pace.
+pub data NoBoundary { after: Time }
+
+// Whether the moon's lead on the sun has come to this many twelves of degrees, and hasn't yet gone
+// half a circle further.
+spec fn has_gained(sky: Longitudes, twelves: Int) -> Bool {
+  (sky.moon - sky.sun - twelves * 12_000_000).floor_mod(360_000_000) < 180_000_000
+}
+
+// Whether the C module has shown that the moon completes that gain in this very second.
+spec fn is_boundary(second: Int, twelves: Int) -> Bool {
+  (any Shop.longitudes(at) returned sky { at == second - 1 and not has_gained(sky, twelves) })
+    and (any Shop.longitudes(at) returned sky { at == second and has_gained(sky, twelves) })
+}
+
+fn moon_lead(at: Time) -> Angle {
+  sky = Shop.longitudes(at)
+  (sky.moon - sky.sun).floor_mod(circle)
+}
+
+// How far the moon is past the start of a tithi. It's negative if the moon is short of it.
+fn past_start(target: Tithi, at: Time) -> Int {
+  past = (moon_lead(at) - (target - 1) * tithi_angle).floor_mod(circle)
+  if past < circle / 2 { past } else { past - circle }
+}
+
+// Finds the first second of a tithi that begins after `from`, and no later than `to`. It uses false
+// position, which takes only a few tries because the moon's pace changes so slowly.
+fn solve_start(target: Tithi, from: Time, to: Time) -> Time {
+  require from < to
+  claim if succeeds { from < result <= to and is_boundary(result, target - 1) }
+
+  var early = from, short_by = -past_start(target, from)
+  var late = to, past_by = past_start(target, to)
+  if short_by <= 0 or past_by < 0 { fail NoBoundary { after: from } }
+
+  while late - early > 1 {
+    estimate = early + ((late - early) * short_by).ceil_div(short_by + past_by)
+    guess = min(estimate, late - 1)  // A guess at `late` itself would make no progress.
+    past = past_start(target, guess)
+    if past < 0 {
+      early = guess
+      short_by = -past
+    } else {
+      late = guess
+      past_by = past
+    }
+  }
+
+  late
+}
+
+fn span_from(current: Tithi, begins: Time) -> Span {
+  claim if succeeds {
+    result.tithi == current and result.begins == begins and is_boundary(result.ends, current)
+  }
+
+  ends = solve_start(tithi.next(current), begins + shortest, begins + longest)
+  Span { tithi: current, begins, ends }
+}
+
+// Whether the tithis come in their order, each beginning as the one before it ends.
+pub spec fn is_unbroken(spans: [Span]) -> Bool {
+  every i in 1..spans.size {
+    spans[i].begins == spans[i - 1].ends and spans[i].tithi == spans[i - 1].tithi % 30 + 1
+  }
+}
+
+// Lists the tithis from one that has begun by `from` to the one that's in effect at `to`.
+pub fn spans_over(from: Time, to: Time) -> List<Span> {
+  claim if succeeds {
+    result.size > 0 and result[0].begins <= from and to < result[result.size - 1].ends
+  }
+
+  claim if succeeds { is_unbroken(result) }
+  claim if succeeds { is_boundary(result[0].begins, result[0].tithi - 1) }
+  claim if succeeds {
+    every span in result { is_boundary(span.ends, span.tithi) }
+  }
+
+  first = moon_lead(from) / tithi_angle + 1
+  var latest = span_from(first, solve_start(first, from - longest, from))
+  var spans: List<Span> = [latest]
+  while latest.ends <= to {
+    latest = span_from(tithi.next(latest.tithi), latest.ends)
+    spans.push(latest)
+  }
+
+  spans
+}
