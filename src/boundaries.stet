@@ -31,6 +31,10 @@ spec fn is_boundary(second: Int, twelves: Int) -> Bool {
     and (any Shop.longitudes(at) returned sky { at == second and has_gained(sky, twelves) })
 }
 
+pub spec fn is_solved(span: Span) -> Bool {
+  is_boundary(span.begins, span.tithi - 1) and is_boundary(span.ends, span.tithi % 30)
+}
+
 fn moon_lead(at: Time) -> Angle {
   sky = Shop.longitudes(at)
   (sky.moon - sky.sun).floor_mod(circle)
@@ -70,7 +74,7 @@ fn solve_start(target: Tithi, from: Time, to: Time) -> Time {
 
 fn span_from(current: Tithi, begins: Time) -> Span {
   claim if succeeds {
-    result.tithi == current and result.begins == begins and is_boundary(result.ends, current)
+    result.tithi == current and result.begins == begins and is_boundary(result.ends, current % 30)
   }
 
   ends = solve_start(tithi.next(current), begins + shortest, begins + longest)
@@ -91,15 +95,16 @@ pub fn spans_over(from: Time, to: Time) -> List<Span> {
   }
 
   claim if succeeds { is_unbroken(result) }
-  claim if succeeds { is_boundary(result[0].begins, result[0].tithi - 1) }
   claim if succeeds {
-    every span in result { is_boundary(span.ends, span.tithi) }
+    every span in result { is_solved(span) }
   }
 
   first = moon_lead(from) / tithi_angle + 1
   var latest = span_from(first, solve_start(first, from - longest, from))
   var spans: List<Span> = [latest]
   while latest.ends <= to {
+    invariant is_solved(latest) and every span in spans { is_solved(span) }
+
     latest = span_from(tithi.next(latest.tithi), latest.ends)
     spans.push(latest)
   }

@@ -1,14 +1,7 @@
-import time { DayNumber }
-import ./helpers { date, utc }
-import ./shop { SunriseTime }
+import ./helpers { SteadySky, date, plain_tithi, utc }
 
 // 1600 to 2399.
 type Covered = Int where -135_140 * 86_400 <= it < 157_054 * 86_400
-
-fn plain_tithi(at: Time) -> Int {
-  sky = Shop.longitudes(at)
-  ((sky.moon + 360_000_000 - sky.sun) % 360_000_000) / 12_000_000 + 1
-}
 
 test "each tithi is in effect from its first second to its last" (from: Covered) {
   for span in spans_over(from, from + 31 * clock.day) {
@@ -43,18 +36,6 @@ test "a boundary takes only a few calls of the C module" {
   from = clock.midnight(date("2028-01-01").day_number())
   spans = spans_over(from, from + 365 * clock.day)
   expect Shop.longitudes.calls.size <= 7 * spans.size
-}
-
-// A sky whose sun stands still, and whose moon gains `pace` in each second.
-type SteadySky { pace: Int }
-
-SteadySky is Shop {
-  fn longitudes(self, at: Time) -> Longitudes {
-    Longitudes { sun: 0, moon: (at * @pace).floor_mod(circle) }
-  }
-
-  fn sunrise(self, _day: DayNumber) -> SunriseTime { panic("not needed") }
-  fn old_tithis(self, _first: DayNumber, _count: Size) -> List<Tithi> { panic("not needed") }
 }
 
 test "a tithi begins in the second when the gain is exact" with Shop = SteadySky { pace: 150 } {

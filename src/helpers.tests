@@ -1,9 +1,29 @@
-import time { Date }
+import time { Date, DayNumber }
 import ./clock { Time }
+import ./shop { Longitudes, Shop, SunriseTime }
+import ./tithi { Tithi }
 
 pub fn date(text: Str) -> Date { Date.parse(text) else panic("not a date") }
 
 // Reads a time such as "2024-04-08T18:21:00".
 pub fn utc(text: Str) -> Time {
   clock.from_moment(time.parse("{text}Z") else panic("not a time"))
+}
+
+// The spec's definition of a tithi, with no boundaries to solve for.
+pub fn plain_tithi(at: Time) -> Int {
+  sky = Shop.longitudes(at)
+  ((sky.moon + 360_000_000 - sky.sun) % 360_000_000) / 12_000_000 + 1
+}
+
+// A sky whose sun rises at six every day, and whose moon gains `pace` on it in each second.
+pub data SteadySky { pace: Int, new_moon: Time = 0 }
+
+pub SteadySky is Shop {
+  fn longitudes(self, at: Time) -> Longitudes {
+    Longitudes { sun: 0, moon: ((at - @new_moon) * @pace).floor_mod(360_000_000) }
+  }
+
+  fn sunrise(self, _day: DayNumber) -> SunriseTime { 6 * clock.hour }
+  fn old_tithis(self, _first: DayNumber, _count: Size) -> List<Tithi> { panic("not needed") }
 }
