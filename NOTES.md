@@ -17,3 +17,7 @@
 4. A date with a boundary too near its sunrise to trust is always marked for the editor.
 5. The old and new methods agree except at those close calls, and no difference goes unreported.
 6. Every table says that it's a draft, to be checked against the official calendar.
+
+## Other rules
+- A tithi that begins in the very second of sunrise is the date's tithi. One that ends then is not.
+- A boundary exactly 15 minutes from sunrise is a close call.

@@ -6,6 +6,10 @@ import ./clock { Time }
 import ./shop { Shop }
 import ./tithi { Tithi }
 
+// The margin of doubt. It has to cover the errors of the C module's sun, moon and sunrise, and to
+// be longer than a step of the old reckoning.
+pub const margin = 15 * clock.minute
+
 // A date's sunrise, and the tithi that it falls in.
 pub type Morning { pub readonly sunrise: Time, pub readonly span: Span }
   claim @span.begins <= @sunrise < @span.ends
@@ -13,6 +17,28 @@ pub type Morning { pub readonly sunrise: Time, pub readonly span: Span }
 Morning is Equal
 
 pub fn Morning.tithi(self) -> Tithi { @span.tithi }
+
+// Whichever end of the tithi is nearer to sunrise.
+pub fn Morning.nearest_boundary(self) -> Time {
+  claim result == @span.begins or result == @span.ends
+  claim (result - @sunrise).abs() == min(@sunrise - @span.begins, @span.ends - @sunrise)
+
+  if @sunrise - @span.begins <= @span.ends - @sunrise { @span.begins } else { @span.ends }
+}
+
+// The tithi on the other side of that boundary.
+pub fn Morning.rival(self) -> Tithi {
+  if @nearest_boundary() <= @sunrise { tithi.previous(@tithi()) } else { tithi.next(@tithi()) }
+}
+
+pub fn Morning.is_close_call(self) -> Bool {
+  claim result == (@sunrise - @span.begins <= 900 or @span.ends - @sunrise <= 900)
+
+  // An unmarked date keeps its tithi even if the times are wrong by a quarter of an hour.
+  claim every error in -900..=900 { result or @span.begins <= @sunrise + error < @span.ends }
+
+  (@nearest_boundary() - @sunrise).abs() <= margin
+}
 
 // Whether `second` has the same tithi as `first`, or the next, or the next but one.
 spec fn follows(first: Morning, second: Morning) -> Bool {

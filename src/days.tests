@@ -57,3 +57,14 @@ test "a tithi is doubled only if it outlasts the second sunrise" {
     expect both[0].is_first_of_two() == is_doubled and both[1].is_second_of_two() == is_doubled
   }
 }
+
+test "a boundary is a close call up to fifteen minutes either side of sunrise" {
+  (after_sunrise, is_close, rival) =
+    each((-901, false, 30), (-900, true, 30), (0, true, 30), (900, true, 1), (901, false, 1))
+
+  with Shop = SteadySky { pace: 150, new_moon: six + after_sunrise } {
+    morning = reckon(0, 0)[0].today
+    expect morning.nearest_boundary() == six + after_sunrise
+    expect morning.is_close_call() == is_close and morning.rival() == rival
+  }
+}

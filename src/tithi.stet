@@ -5,7 +5,12 @@ pub type Tithi = Int where 1 <= it <= 30
 
 pub fn next(tithi: Tithi) -> Tithi { tithi % 30 + 1 }
 
+pub fn previous(tithi: Tithi) -> Tithi {
+  if tithi == 1 { 30 } else { tithi - 1 }
+}
+
 expect next(1) == 2 and next(30) == 1
+expect previous(2) == 1 and previous(1) == 30
 
 const day_names: [Str; 14] = [
   "Pratipada", "Dwitiya", "Tritiya", "Chaturthi", "Panchami", "Shashthi", "Saptami",
