@@ -21,3 +21,6 @@
 ## Other rules
 - A tithi that begins in the very second of sunrise is the date's tithi. One that ends then is not.
 - A boundary exactly 15 minutes from sunrise is a close call.
+- A skipped tithi is noted under the date on which it begins, and a doubled one under both its dates.
+- A skip or a doubling is "in doubt" if either of its two sunrises is a close call.
+- "Next year" goes by the date in Nepal.

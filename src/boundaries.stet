@@ -103,6 +103,7 @@ pub fn spans_over(from: Time, to: Time) -> List<Span> {
   var latest = span_from(first, solve_start(first, from - longest, from))
   var spans: List<Span> = [latest]
   while latest.ends <= to {
+    invariant is_unbroken(spans) and spans.last() == latest
     invariant is_solved(latest) and every span in spans { is_solved(span) }
 
     latest = span_from(tithi.next(latest.tithi), latest.ends)

@@ -1,7 +1,7 @@
 // Dates and times, all in Nepal Time. Times are whole seconds, so that the times that are printed
 // are exactly the ones that were compared.
 
-import time { DayNumber }
+import time { Date, DayNumber }
 
 pub const minute = 60
 pub const hour = 60 * minute
@@ -15,3 +15,41 @@ pub fn midnight(number: DayNumber) -> Time { number * day }
 pub fn from_moment(moment: Moment) -> Time { moment.seconds() + 5 * hour + 45 * minute }
 
 expect from_moment(Moment.epoch()) == midnight(0) + 20_700
+
+// The time library only knows UTC, so it's given a Moment whose UTC reading is this local time.
+fn as_if_utc(at: Time) -> Moment { Moment.from_seconds(at) }
+
+pub fn date(at: Time) -> Date { time.date(as_if_utc(at)) }
+
+// Such as "06:54:31".
+pub fn time_text(at: Time) -> Text {
+  shown = time.time_of_day(as_if_utc(at))
+  "{shown.hour.zero_pad(2)}:{shown.minute.zero_pad(2)}:{shown.second.zero_pad(2)}"
+}
+
+// Such as "01 Jan".
+pub fn day_text(at: Time) -> Text {
+  shown = date(at)
+  "{shown.day.zero_pad(2)} {time.month_names[shown.month - 1][..3]}"
+}
+
+pub fn day_and_time_text(at: Time) -> Text { "{day_text(at)} {time_text(at)}" }
+
+expect day_and_time_text(-1) == "31 Dec 23:59:59" and day_and_time_text(3723) == "01 Jan 01:02:03"
+
+const weekdays: [Str; 7] = ["Mon", "Tue", "Wed", "Thu", "Fri", "Sat", "Sun"]
+
+pub fn weekday_text(at: Time) -> Str { weekdays[date(at).weekday() - 1] }
+
+expect weekday_text(0) == "Thu"
+
+// Says when something happens in relation to sunrise, as in "3m 05s before".
+pub fn offset_text(at: Time, sunrise: Time) -> Text {
+  if at == sunrise { return "exactly at" }
+  apart = (at - sunrise).abs()
+  side = if at < sunrise { "before" } else { "after" }
+  "{apart / minute}m {(apart % minute).zero_pad(2)}s {side}"
+}
+
+expect offset_text(15, 200) == "3m 05s before" and offset_text(9, 8) == "0m 01s after"
+expect offset_text(8, 8) == "exactly at"

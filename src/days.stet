@@ -54,6 +54,7 @@ pub type Day {
   pub readonly today: Morning,
   pub readonly tomorrow: Morning,
 }
+  claim @yesterday.sunrise < @today.sunrise < @tomorrow.sunrise
   claim follows(@yesterday, @today) and follows(@today, @tomorrow)
 
 // The tithi that begins after this date's sunrise and is over by the next one.

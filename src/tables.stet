@@ -1,0 +1,92 @@
+// Lays out a month's table.
+
+import time { YearMonth }
+import ./boundaries { Span }
+import ./clock { Time, day_and_time_text }
+import ./days { Day, Morning }
+import ./tithi
+
+pub const draft_label = "DRAFT: check against the official calendar before printing."
+
+pub fn month_table(month: YearMonth) -> Text {
+  var text = """
+    Lunar days for {time.month_names[month.month - 1]} {month.year} AD
+    {draft_label}
+    Sunrise is at Kathmandu, and times are Nepal Time (UTC+5:45).
+    CHECK marks a date with a boundary within {days.margin / clock.minute} minutes of its sunrise.
+
+    {columns("Date", "Sunrise", "Tithi at sunrise", "Begins", "Ends")}
+
+    """
+
+  for day in days.reckon(month.first_day().day_number(), month.last_day().day_number()) {
+    text.add(entry(day))
+  }
+
+  text
+}
+
+fn columns(date: Str, sunrise: Str, name: Str, begins: Str, ends: Str) -> Text {
+  "{date.pad_end(12)}{sunrise.pad_end(10)}{name.pad_end(24)}{begins.pad_end(17)}{ends}"
+}
+
+// A date's row, and the notes below it.
+fn entry(day: Day) -> Text {
+  today = day.today
+  var text = columns(
+    "{clock.weekday_text(today.sunrise)} {clock.day_text(today.sunrise)}",
+    clock.time_text(today.sunrise),
+    tithi.name(today.tithi()),
+    day_and_time_text(today.span.begins),
+    day_and_time_text(today.span.ends),
+  )
+
+  text.add(if today.is_close_call() { "  CHECK\n{close_call_note(today)}" } else { "\n" })
+  if day.is_second_of_two() { text.add(doubled_note("second", day.yesterday, today)) }
+  if day.is_first_of_two() { text.add(doubled_note("first", today, day.tomorrow)) }
+  if day.skipped() is some(span) { text.add(skipped_note(span, today, day.tomorrow)) }
+  text
+}
+
+fn close_call_note(morning: Morning) -> Text {
+  boundary = morning.nearest_boundary()
+  event = if boundary == morning.span.begins { "begins" } else { "ends" }
+  offset = clock.offset_text(boundary, morning.sunrise)
+  "  Close call: it {event} {offset} sunrise, so the tithi may be {tithi.name(morning.rival())}.\n"
+}
+
+fn doubled_note(which: Str, first: Morning, second: Morning) -> Text {
+  proved require first.span.begins <= first.sunrise < second.sunrise < first.span.ends
+
+  span = first.span
+  "  Doubled: the {which} of two dates with {tithi.name(span.tithi)}.{doubt(first, second)}\n"
+    + evidence([
+      ("begins", span.begins),
+      ("sunrise", first.sunrise),
+      ("sunrise", second.sunrise),
+      ("ends", span.ends),
+    ])
+}
+
+fn skipped_note(span: Span, before: Morning, after: Morning) -> Text {
+  proved require before.sunrise < span.begins < span.ends <= after.sunrise
+
+  "  Skipped: no sunrise falls in {tithi.name(span.tithi)}.{doubt(before, after)}\n" + evidence([
+    ("sunrise", before.sunrise),
+    ("begins", span.begins),
+    ("ends", span.ends),
+    ("sunrise", after.sunrise),
+  ])
+}
+
+// A note repeats all four of its times, since one of its sunrises may be in another month's table.
+fn evidence(events: [(Str, Time)]) -> Text {
+  "    {events.map(((event, at)) => "{event} {day_and_time_text(at)}").join(", ")}\n"
+}
+
+// A close call at either sunrise could undo a skip or a doubling.
+fn doubt(first: Morning, second: Morning) -> Text {
+  close = [first, second].filter(morning => morning.is_close_call())
+  if close.is_empty() { return "" }
+  " In doubt: see {close.map(morning => clock.day_text(morning.sunrise)).join(" and ")}."
+}
