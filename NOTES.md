@@ -24,3 +24,6 @@
 - A skipped tithi is noted under the date on which it begins, and a doubled one under both its dates.
 - A skip or a doubling is "in doubt" if either of its two sunrises is a close call.
 - "Next year" goes by the date in Nepal.
+- A close call only explains a difference if the old method chose the tithi just across that boundary.
+- A date is listed as a difference if the methods give it, or the next date, different tithis. So one
+  missed boundary is listed twice, once for each skip or doubling that it can move.

@@ -3,18 +3,26 @@ import io
 import time { YearMonth }
 import ./boundaries { NoBoundary }
 import ./clock
+import ./report { Report }
 import ./tables
 
 // Drafts lunar day (tithi) tables for a Nepali almanac. Years and months are Gregorian (AD).
 type Command =
   // print the monthly tables for a year, by default the next one
   | table(year: Year?, TableOptions)
+  | compare(Years)  // compare the old method with the new, and list every difference
 
 data TableOptions {
   month: Month?,  // print only this month
 }
 
+data Years {
+  from: Year = 1800,  // the first year
+  to: Year = 2199,    // the last year
+} where from <= to, "--from is after --to"
+
 Command is cli.Cli
+Years is cli.Cli { from as "--from YEAR", to as "--to YEAR" }
 TableOptions is cli.Cli { month as "--month N" }
 
 // The margin of doubt has only been tested against the C module's errors in these years.
@@ -31,12 +39,22 @@ fn print_tables(year: Year, only: Month?) {
   io.write_stdout(months.map(tables.month_table).join("\n"))
 }
 
+// Returns the exit code, which is 1 if the methods differ anywhere but at a close call.
+fn print_comparison(years: Years) -> u8 {
+  report = Report(years.from, years.to)
+  io.write_stdout(report.text())
+  if report.methods_agree() { return 0 }
+  io.report(1, "lunar-days: the methods disagree where no close call explains it")
+}
+
 fn run() -> u8 {
   match cli.read<Command>("lunar-days") {
-    :table(year, options) => print_tables(year else next_year(), options.month)
+    :table(year, options) => {
+      print_tables(year else next_year(), options.month)
+      0
+    }
+    :compare(years) => print_comparison(years)
   }
-
-  0
 }
 
 fn main() -> u8 {

@@ -1,6 +1,7 @@
 import system { FakeEnv, FakeLog, FakeStdout }
 import ./helpers { SteadySky }
 import ./shop { Shop }
+import ./tithi
 
 with Env = FakeEnv.new(), Log = FakeLog.new(), Stdout, Console = FakeStdout.new()
 
@@ -43,4 +44,22 @@ test "a wrong command line prints no table" {
 test "nothing is printed if the C module's moon is impossible" with Shop = SteadySky { pace: 0 } {
   Env.arguments = ["table", "2028"]
   expect main() == 3 and output() == "" and Log.lines.any(line => line.contains("no boundary"))
+}
+
+test "a comparison succeeds if every difference is at a close call" {
+  Env.arguments = ["compare", "--from", "1800", "--to", "1800"]
+  expect main() == 0 and output().contains("\n1800-02-18: close call")
+  expect output().contains("\nDRAFT: ")
+}
+
+test "a comparison with an unexplained difference is printed, and exits with 1" {
+  Shop.old_tithis.answer_next(List.filled(367, tithi.Tithi(4)))
+  Env.arguments = ["compare", "--from", "2028", "--to", "2028"]
+  expect main() == 1 and output().contains("\n2028-12-31: UNEXPLAINED")
+}
+
+test "years that are backward or aren't covered are refused" {
+  years = each("--from 2001 --to 2000", "--from 1599", "--to 2400")
+  Env.arguments = "compare {years}".words().map(word => "{word}")
+  expect main() == 2 and output() == ""
 }

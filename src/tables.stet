@@ -6,15 +6,20 @@ import ./clock { Time, day_and_time_text }
 import ./days { Day, Morning }
 import ./tithi
 
-pub const draft_label = "DRAFT: check against the official calendar before printing."
+// The lines below the title of everything that's printed.
+pub fn preamble() -> Text {
+  """
+    DRAFT: check against the official calendar before printing.
+    Sunrise is at Kathmandu, and times are Nepal Time (UTC+5:45).
+    CHECK marks a date with a boundary within {days.margin / clock.minute} minutes of its sunrise.
+
+    """
+}
 
 pub fn month_table(month: YearMonth) -> Text {
   var text = """
     Lunar days for {time.month_names[month.month - 1]} {month.year} AD
-    {draft_label}
-    Sunrise is at Kathmandu, and times are Nepal Time (UTC+5:45).
-    CHECK marks a date with a boundary within {days.margin / clock.minute} minutes of its sunrise.
-
+    {preamble()}
     {columns("Date", "Sunrise", "Tithi at sunrise", "Begins", "Ends")}
 
     """
@@ -31,7 +36,7 @@ fn columns(date: Str, sunrise: Str, name: Str, begins: Str, ends: Str) -> Text {
 }
 
 // A date's row, and the notes below it.
-fn entry(day: Day) -> Text {
+pub fn entry(day: Day) -> Text {
   today = day.today
   var text = columns(
     "{clock.weekday_text(today.sunrise)} {clock.day_text(today.sunrise)}",

@@ -1,0 +1,48 @@
+import ./helpers { date }
+import ./shop { Shop }
+
+fn first_words(text: Str) -> List<Text> {
+  text.lines().filter_map(line => line.words().first()).map(word => "{word}")
+}
+
+test "the totals are split at each century" {
+  report = Report(1899, 1901)
+  expect report.periods.map(period => (period.first, period.last, period.found.dates))
+    == [(1899, 1899, 365), (1900, 1901, 730)]
+
+  expect first_words(report.totals()) == ["Close", "Years", "1899-1899", "1900-1901", "Total"]
+  expect report.totals().contains("Total       1095")
+}
+
+test "a difference shows both methods, and the times behind it" {
+  report = Report(1800, 1800)
+  expect report.methods_agree() and report.text().contains("agree except at close calls")
+  expect report.text().contains("""
+    1800-02-17: close call, with a boundary 0m 07s before sunrise 18 Feb 06:39:18
+      Old: Krishna 8 Ashtami
+      New: Krishna 8 Ashtami, and then skips Krishna 9 Navami
+    Mon 17 Feb  06:40:09  Krishna 8 Ashtami       16 Feb 10:34:57  17 Feb 08:35:27
+      Skipped: no sunrise falls in Krishna 9 Navami. In doubt: see 18 Feb.
+        sunrise 17 Feb 06:40:09, begins 17 Feb 08:35:27, ends 18 Feb 06:39:11, sunrise 18 Feb 06:39:18
+
+    1800-02-18: close call, with a boundary 0m 07s before sunrise 18 Feb 06:39:18
+      Old: Krishna 9 Navami, and then skips Krishna 10 Dashami
+      New: Krishna 10 Dashami
+    """)
+}
+
+test "a wrong answer from the old method is reported as unexplained" {
+  var old_tithis = Shop.old_tithis(date("2028-01-01").day_number(), 367)
+  old_tithis[1] = 20
+  Shop.old_tithis.answer_next(old_tithis)
+
+  report = Report(2028, 2028)
+  expect not report.methods_agree() and report.text().contains("DISAGREE")
+  expect figure(:unexplained, report.periods[0].found) == 2
+  expect report.text().contains("""
+    2028-01-01: UNEXPLAINED
+      Old: Shukla 4 Chaturthi, and then jumps to Krishna 5 Panchami
+      New: Shukla 4 Chaturthi
+
+    """)
+}
