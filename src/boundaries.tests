@@ -48,3 +48,52 @@ test "a moon that stops, runs backward, crawls or races is refused" {
     expect spans_over(0, 3 * clock.day) fails NoBoundary { .. }
   }
 }
+
+// The time of a new or full moon by Meeus's chapter 49, which has a series of its own and needs no
+// longitudes. `k` counts lunar months from January 2000, and ends in .5 for a full moon.
+fn textbook_phase(k: F64) -> Time {
+  t = k / 1236.85
+  e = 1.0 - 0.002516 * t
+  sun = 2.5534 + 29.1053567 * k
+  moon = 201.5643 + 385.81693528 * k + 0.0107582 * t * t + 0.00001238 * t * t * t
+  node = 160.7108 + 390.67050284 * k - 0.0016118 * t * t
+  is_new = k == k.floor()
+  terms = [
+    (if is_new { -0.40720 } else { -0.40614 }, moon),
+    (e * if is_new { 0.17241 } else { 0.17302 }, sun),
+    (0.01611, 2.0 * moon),
+    (0.01041, 2.0 * node),
+    (0.00737 * e, moon - sun),
+    (-0.00514 * e, moon + sun),
+    (0.00208 * e * e, 2.0 * sun),
+    (-0.00111, moon - 2.0 * node),
+    (-0.00057, moon + 2.0 * node),
+    (0.00056 * e, 2.0 * moon + sun),
+    (-0.00042, 3.0 * moon),
+    (0.00042 * e, sun + 2.0 * node),
+    (0.00038 * e, sun - 2.0 * node),
+    (-0.00024 * e, 2.0 * moon - sun),
+    (-0.00017, 124.7746 - 1.56375588 * k),
+    (0.000325, 299.77 + 0.107408 * k - 0.009173 * t * t),
+  ]
+
+  var since_1970 = 10_962.59766 + 29.530588861 * k + 0.00015437 * t * t
+  for (size, angle) in terms { since_1970 += size * angle.to_radians().sin() }
+
+  // How far clocks lag is the one assumption that this shares with the C module.
+  lag = -20.0 + 32.0 * (t + 1.8) * (t + 1.8)
+  seconds = (since_1970 * 86_400.0 - lag).round().to_int() else panic("not a time")
+  clock.from_moment(Moment.from_seconds(seconds))
+}
+
+test "every new and full moon from 1600 to 2399 is within five minutes of the textbook's" {
+  var worst = 0
+  for halves in -9896..9896 {
+    expected = textbook_phase(F64(halves) / 2.0)
+    target = if halves % 2 == 0 { 1 } else { 16 }
+    found = solve_start(target, expected - 5 * clock.hour, expected + 5 * clock.hour)
+    worst = max(worst, (found - expected).abs())
+  }
+
+  expect worst <= 5 * clock.minute
+}

@@ -37,3 +37,24 @@ test "the old reckoning doesn't depend on the date that it starts from" (later: 
   count = Int(later) % 40
   expect Shop.old_tithis(first, 40)[count..] == Shop.old_tithis(first + count, 40 - count)[..]
 }
+
+// The sun's height over Kathmandu, in degrees. This goes by sidereal time, where the C module goes
+// by the equation of time.
+fn sun_height(at: Time) -> F64 {
+  since_2000 = F64(at - utc("2000-01-01T12:00:00")) / 86_400.0
+  longitude = (F64(Shop.longitudes(at).sun) / 1e6).to_radians()
+  tilt = (23.4393 - 3.563e-7 * since_2000).to_radians()
+  sidereal = (280.46061837 + 360.98564736629 * since_2000 + 85.324).to_radians()
+  latitude = F64(27.7172).to_radians()
+  toward_meridian = sidereal.cos() * longitude.cos() + sidereal.sin() * tilt.cos() * longitude.sin()
+
+  sine = latitude.sin() * tilt.sin() * longitude.sin() + latitude.cos() * toward_meridian
+  sine.asin().to_degrees()
+}
+
+test "from 1600 to 2399, the sun crosses the horizon within ten seconds of each sunrise" {
+  for day in date("1600-01-01").day_number()..date("2400-01-01").day_number() by 29 {
+    sunrise = clock.midnight(day) + Shop.sunrise(day)
+    expect sun_height(sunrise - 10) < -0.833 < sun_height(sunrise + 10)
+  }
+}
