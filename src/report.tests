@@ -21,9 +21,9 @@ test "a difference shows both methods, and the times behind it" {
     1800-02-17: close call, with a boundary 0m 07s before sunrise 18 Feb 06:39:18
       Old: Krishna 8 Ashtami
       New: Krishna 8 Ashtami, and then skips Krishna 9 Navami
-    Mon 17 Feb  06:40:09  Krishna 8 Ashtami       16 Feb 10:34:57  17 Feb 08:35:27
+    Mon 17 Feb  06:40:08  Krishna 8 Ashtami       16 Feb 10:34:57  17 Feb 08:35:27
       Skipped: no sunrise falls in Krishna 9 Navami. In doubt: see 18 Feb.
-        sunrise 17 Feb 06:40:09, begins 17 Feb 08:35:27, ends 18 Feb 06:39:11, sunrise 18 Feb 06:39:18
+        sunrise 17 Feb 06:40:08, begins 17 Feb 08:35:27, ends 18 Feb 06:39:11, sunrise 18 Feb 06:39:18
 
     1800-02-18: close call, with a boundary 0m 07s before sunrise 18 Feb 06:39:18
       Old: Krishna 9 Navami, and then skips Krishna 10 Dashami

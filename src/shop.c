@@ -15,7 +15,9 @@ static Longitudes shop_longitudes(int64_t at) {
   return (Longitudes){.sun = to_angle(sun_longitude(when)), .moon = to_angle(moon_longitude(when))};
 }
 
-static int64_t shop_sunrise(int64_t day) { return llround(sunrise_time(day) * seconds_per_day); }
+// This rounds down, so that the old reckoning's steps fall on the same side of the printed sunrise
+// as they do of the exact one.
+static int64_t shop_sunrise(int64_t day) { return floor(sunrise_time(day) * seconds_per_day); }
 
 static IntList shop_old_tithis(int64_t first, int64_t count) {
   int *tithis = stet_allocate(count * sizeof *tithis);

@@ -58,3 +58,7 @@ test "from 1600 to 2399, the sun crosses the horizon within ten seconds of each 
     expect sun_height(sunrise - 10) < -0.833 < sun_height(sunrise + 10)
   }
 }
+
+test "a sunrise just short of one of the old reckoning's steps isn't rounded up to it" {
+  expect Shop.sunrise(date("1761-03-27").day_number()) == 6 * clock.hour - 1
+}
