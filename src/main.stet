@@ -65,6 +65,7 @@ fn main() -> u8 {
         3,
         "lunar-days: the C module's moon reaches no boundary near {clock.date(lost.after)}",
       )
+      io.Error { reason: :closed, .. } => 141  // As after `| head`, which needs no message.
       io.Error(reason) => io.report(3, "lunar-days: output was lost: {reason}")
     }
   }
