@@ -1,7 +1,7 @@
 // Gives each date the tithi that's in effect at its sunrise, and finds what's skipped or doubled.
 
 import time { DayNumber }
-import ./boundaries { Span, is_unbroken, longest, shortest }
+import ./boundaries { Span, is_solved, is_unbroken, longest, shortest }
 import ./clock { Time }
 import ./shop { Shop }
 import ./tithi { Tithi }
@@ -136,16 +136,32 @@ fn list_sunrises(first: DayNumber, last: DayNumber) -> List<Time> {
   sunrises
 }
 
+// Whether this has a date's real sunrise, and a tithi whose boundaries were both solved for.
+spec fn is_morning_of(number: Int, morning: Morning) -> Bool {
+  is_sunrise_on(number, morning.sunrise) and is_solved(morning.span)
+}
+
 // Lists the dates from `first` to `last`, including both.
 pub fn reckon(first: DayNumber, last: DayNumber) -> List<Day> {
   require first <= last
   claim if succeeds { result.size == last - first + 1 }
   claim if succeeds {
-    every i, day in result { is_sunrise_on(first + i, day.today.sunrise) }
+    every i, day in result { is_morning_of(first + i, day.today) }
   }
 
+  // This takes in the mornings before `first` and after `last`, which decide what's skipped or
+  // doubled at the ends.
   claim if succeeds {
-    every day in result { boundaries.is_solved(day.today.span) }
+    every i, day in result {
+      is_morning_of(first + i - 1, day.yesterday) and is_morning_of(first + i + 1, day.tomorrow)
+    }
+  }
+
+  // A skipped tithi is in no morning, but its boundaries are just as real.
+  claim if succeeds {
+    every day in result {
+      if day.skipped() is some(span) { is_solved(span) }
+    }
   }
 
   claim if succeeds {
@@ -157,6 +173,7 @@ pub fn reckon(first: DayNumber, last: DayNumber) -> List<Day> {
   sunrises = list_sunrises(first - 1, last + 1)
   spans = boundaries.spans_over(sunrises[0], sunrises[sunrises.size - 1])
   mornings = match_sunrises(spans, sunrises)
+  prove every i, morning in mornings { is_morning_of(first + i - 1, morning) }
   List.filled_by(last - first + 1, i => {
     Day { yesterday: mornings[i], today: mornings[i + 1], tomorrow: mornings[i + 2] }
   })
