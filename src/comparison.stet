@@ -20,7 +20,13 @@ pub fn step(today: Tithi, tomorrow: Tithi) -> Step {
 // A date as the new method has it, and the tithis that the old method gives it and the next date.
 pub data Pair { day: Day, old_today: Tithi, old_tomorrow: Tithi }
 
-pub fn Pair.old_step(self) -> Step { step(@old_today, @old_tomorrow) }
+pub fn Pair.old_step(self) -> Step {
+  claim (result is :doubled) == (@old_tomorrow == @old_today)
+  claim (result is :ordinary) == (@old_tomorrow == @old_today % 30 + 1)
+  claim (result is :skipped) == (@old_tomorrow == (@old_today + 1) % 30 + 1)
+
+  step(@old_today, @old_tomorrow)
+}
 
 pub fn Pair.new_step(self) -> Step {
   claim (result is :doubled) == @day.is_first_of_two()
@@ -33,6 +39,7 @@ pub fn Pair.new_step(self) -> Step {
 // The next date's tithi counts too, since it decides what's skipped or doubled after this one.
 pub fn Pair.differs(self) -> Bool {
   claim if @old_today != @day.today.span.tithi or @old_step() != @new_step() { result }
+  claim if @old_tomorrow != @day.tomorrow.span.tithi { result }
   claim if @old_today == @day.today.span.tithi and @old_tomorrow == @day.tomorrow.span.tithi {
     not result
   }
@@ -41,12 +48,15 @@ pub fn Pair.differs(self) -> Bool {
 }
 
 // A close call only excuses the tithi that's just across its boundary, and not any answer at all.
+spec fn is_within_doubt(old_tithi: Int, morning: Morning) -> Bool {
+  span = morning.span
+  old_tithi == span.tithi
+    or (old_tithi % 30 + 1 == span.tithi and morning.sunrise - span.begins <= 900)
+    or (span.tithi % 30 + 1 == old_tithi and span.ends - morning.sunrise <= 900)
+}
+
 pub fn is_acceptable(old_tithi: Tithi, morning: Morning) -> Bool {
-  spec span = morning.span
-  claim result
-    == (old_tithi == span.tithi
-      or (old_tithi % 30 + 1 == span.tithi and morning.sunrise - span.begins <= 900)
-      or (span.tithi % 30 + 1 == old_tithi and span.ends - morning.sunrise <= 900))
+  claim result == is_within_doubt(old_tithi, morning)
 
   old_tithi == morning.tithi() or (morning.is_close_call() and old_tithi == morning.rival())
 }
@@ -59,6 +69,8 @@ pub fn Pair.is_unexplained(self) -> Bool {
   }
 
   claim if result { @differs() }
+  claim result
+    != (is_within_doubt(@old_today, @day.today) and is_within_doubt(@old_tomorrow, @day.tomorrow))
 
   not (is_acceptable(@old_today, @day.today) and is_acceptable(@old_tomorrow, @day.tomorrow))
 }
@@ -80,6 +92,35 @@ fn count_steps(steps: [Step]) -> Counts {
   }
 }
 
+// Whether `found` has each difference among `pairs` once and in order, and the right totals.
+spec fn sums_up(found: Comparison, pairs: [Pair]) -> Bool {
+  found.differences == pairs.filter(pair => pair.differs())
+    and found.dates == pairs.size
+    and found.close_calls == pairs.count(pair => pair.day.today.is_close_call())
+    and found.by_old.skipped == pairs.count(pair => pair.old_step() is :skipped)
+    and found.by_old.doubled == pairs.count(pair => pair.old_step() is :doubled)
+    and found.by_new.skipped == pairs.count(pair => pair.new_step() is :skipped)
+    and found.by_new.doubled == pairs.count(pair => pair.new_step() is :doubled)
+}
+
+fn sum_up(pairs: [Pair]) -> Comparison {
+  claim sums_up(result, pairs)
+
+  Comparison {
+    dates: pairs.size,
+    close_calls: pairs.count(pair => pair.day.today.is_close_call()),
+    by_old: count_steps(pairs.map(pair => pair.old_step())),
+    by_new: count_steps(pairs.map(pair => pair.new_step())),
+    differences: pairs.filter(pair => pair.differs()),
+  }
+}
+
+spec fn side_by_side(dates: [Day], old_tithis: [Tithi]) -> [Pair] {
+  if old_tithis.size != dates.size + 1 { return [] }
+  range_list(0, dates.size)
+    .map(i => Pair { day: dates[i], old_today: old_tithis[i], old_tomorrow: old_tithis[i + 1] })
+}
+
 // `old_tithis` has one for each date, and one more for the date after the last.
 fn compare(dates: [Day], old_tithis: [Tithi]) -> Comparison {
   require old_tithis.size == dates.size + 1
@@ -89,23 +130,35 @@ fn compare(dates: [Day], old_tithis: [Tithi]) -> Comparison {
   }
 
   claim every pair in result.differences { pair.differs() }
+  claim sums_up(result, side_by_side(dates, old_tithis))
 
   pairs = List.filled_by(dates.size, i => {
     Pair { day: dates[i], old_today: old_tithis[i], old_tomorrow: old_tithis[i + 1] }
   })
 
-  Comparison {
-    dates: dates.size,
-    close_calls: dates.count(day => day.today.is_close_call()),
-    by_old: count_steps(pairs.map(pair => pair.old_step())),
-    by_new: count_steps(pairs.map(pair => pair.new_step())),
-    differences: pairs.filter(pair => pair.differs()),
+  prove pairs == side_by_side(dates, old_tithis)
+  sum_up(pairs)
+}
+
+// Whether `found` sets the two methods' own answers side by side, for just these dates.
+pub spec fn is_comparison_of(first: Int, last: Int, found: Comparison) -> Bool {
+  any days.reckon(from, to) returned dates {
+    from == first
+      and to == last
+      and any Shop.old_tithis(old_from, _) returned old_tithis {
+        old_from == first
+          and old_tithis.size == dates.size + 1
+          and sums_up(found, side_by_side(dates, old_tithis))
+      }
   }
 }
 
 // Runs both methods on the dates from `first` to `last`, including both.
 pub fn compare_dates(first: DayNumber, last: DayNumber) -> Comparison {
   require first <= last
+  claim if succeeds {
+    is_comparison_of(first, last, result) and result.dates == last - first + 1
+  }
 
   dates = days.reckon(first, last)
   compare(dates, Shop.old_tithis(first, dates.size + 1))
