@@ -12,11 +12,58 @@ data Period { first: time.Year, last: time.Year, found: Comparison }
 
 pub type Report { periods: List<Period> }
 
+// The day number of 1 January, by the Gregorian rule for leap years.
+spec fn new_years_day(year: Int) -> Int {
+  365 * year + (year + 3) / 4 - (year + 99) / 100 + (year + 399) / 400 - 719_528
+}
+
+spec fn is_in_years(number: Int, first: Int, last: Int) -> Bool {
+  new_years_day(first) <= number < new_years_day(last + 1)
+}
+
+// Whether both methods were run on all the dates of the period's years, and on no others.
+spec fn is_compared(period: Period) -> Bool {
+  comparison.is_comparison_of(
+    new_years_day(period.first),
+    new_years_day(period.last + 1) - 1,
+    period.found,
+  )
+}
+
 pub fn Report.new(first: time.Year, last: time.Year) -> Report {
   require first <= last
+  claim if succeeds {
+    every period in result.periods { is_compared(period) }
+  }
+
+  // Each date that was asked for is in just one period, and no other date is in any.
+  claim if succeeds {
+    every number: Int {
+      result.periods.count(period => is_in_years(number, period.first, period.last))
+        == Int(is_in_years(number, first, last))
+    }
+  }
+
+  // There's one period for each century, in order.
+  claim if succeeds {
+    every i, period in result.periods {
+      period.first / 100 == first / 100 + i and period.last / 100 == first / 100 + i
+    }
+  }
 
   var periods = List<Period>()
   for century in first / 100..last / 100 + 1 {
+    invariant every period in periods { is_compared(period) }
+    invariant periods.size == century - first / 100
+    invariant every i, period in periods {
+      period.first / 100 == first / 100 + i and period.last / 100 == first / 100 + i
+    }
+
+    invariant every number: Int {
+      periods.count(period => is_in_years(number, period.first, period.last))
+        == Int(is_in_years(number, first, max(first - 1, min(last, century * 100 - 1))))
+    }
+
     periods.push(compare_years(max(first, century * 100), min(last, century * 100 + 99)))
   }
 
@@ -24,6 +71,10 @@ pub fn Report.new(first: time.Year, last: time.Year) -> Report {
 }
 
 fn compare_years(first: time.Year, last: time.Year) -> Period {
+  claim if succeeds {
+    result.first == first and result.last == last and is_compared(result)
+  }
+
   found = comparison.compare_dates(
     YearMonth { year: first, month: 1 }.first_day().day_number(),
     YearMonth { year: last, month: 12 }.last_day().day_number(),
@@ -33,6 +84,10 @@ fn compare_years(first: time.Year, last: time.Year) -> Period {
 }
 
 pub fn Report.methods_agree(self) -> Bool {
+  claim result == every period in @periods {
+    every pair in period.found.differences { not pair.is_unexplained() }
+  }
+
   @periods.all(period => not period.found.differences.any(pair => pair.is_unexplained()))
 }
 
