@@ -153,11 +153,30 @@ pub spec fn is_comparison_of(first: Int, last: Int, found: Comparison) -> Bool {
   }
 }
 
+// Whether both methods were run on this date, and gave it the same tithi unless it's a close call.
+pub spec fn agree_on(number: Int) -> Bool {
+  any days.reckon(from, _) returned dates {
+    any Shop.old_tithis(old_from, _) returned old_tithis {
+      dates.get(number - from) is some(day)
+        and old_tithis.get(number - old_from) is some(old_tithi)
+        and (old_tithi == day.today.span.tithi or day.today.is_close_call())
+    }
+  }
+}
+
+pub spec fn is_all_explained(found: Comparison) -> Bool {
+  every pair in found.differences { not pair.is_unexplained() }
+}
+
 // Runs both methods on the dates from `first` to `last`, including both.
 pub fn compare_dates(first: DayNumber, last: DayNumber) -> Comparison {
   require first <= last
   claim if succeeds {
     is_comparison_of(first, last, result) and result.dates == last - first + 1
+  }
+
+  claim if succeeds and is_all_explained(result) {
+    every number in first..=last { agree_on(number) }
   }
 
   dates = days.reckon(first, last)

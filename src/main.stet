@@ -3,7 +3,7 @@ import io
 import time { YearMonth }
 import ./boundaries { NoBoundary }
 import ./clock
-import ./report { Report }
+import ./report { Report, agree_in_years }
 import ./tables
 
 // Drafts lunar day (tithi) tables for a Nepali almanac. Years and months are Gregorian (AD).
@@ -41,6 +41,17 @@ fn print_tables(year: Year, only: Month?) {
 
 // Returns the exit code, which is 1 if the methods differ anywhere but at a close call.
 fn print_comparison(years: Years) -> u8 {
+  claim if succeeds {
+    any Report.new(first, last) returned made {
+      first == years.from
+        and last == years.to
+        and io.printed() == made.text().bytes
+        and result == if made.methods_agree() { 0 } else { 1 }
+    }
+  }
+
+  claim if succeeds and result == 0 { agree_in_years(years.from, years.to) }
+
   report = Report(years.from, years.to)
   io.write_stdout(report.text())
   if report.methods_agree() { return 0 }

@@ -30,6 +30,10 @@ spec fn is_compared(period: Period) -> Bool {
   )
 }
 
+pub spec fn agree_in_years(first: Int, last: Int) -> Bool {
+  every number in new_years_day(first)..new_years_day(last + 1) { comparison.agree_on(number) }
+}
+
 pub fn Report.new(first: time.Year, last: time.Year) -> Report {
   require first <= last
   claim if succeeds {
@@ -51,6 +55,9 @@ pub fn Report.new(first: time.Year, last: time.Year) -> Report {
     }
   }
 
+  // The shop is never told that the methods agree while some unmarked date has two tithis.
+  claim if succeeds and result.methods_agree() { agree_in_years(first, last) }
+
   var periods = List<Period>()
   for century in first / 100..last / 100 + 1 {
     invariant every period in periods { is_compared(period) }
@@ -64,6 +71,10 @@ pub fn Report.new(first: time.Year, last: time.Year) -> Report {
         == Int(is_in_years(number, first, max(first - 1, min(last, century * 100 - 1))))
     }
 
+    invariant if every period in periods { comparison.is_all_explained(period.found) } {
+      agree_in_years(first, max(first - 1, min(last, century * 100 - 1)))
+    }
+
     periods.push(compare_years(max(first, century * 100), min(last, century * 100 + 99)))
   }
 
@@ -75,6 +86,8 @@ fn compare_years(first: time.Year, last: time.Year) -> Period {
     result.first == first and result.last == last and is_compared(result)
   }
 
+  claim if succeeds and comparison.is_all_explained(result.found) { agree_in_years(first, last) }
+
   found = comparison.compare_dates(
     YearMonth { year: first, month: 1 }.first_day().day_number(),
     YearMonth { year: last, month: 12 }.last_day().day_number(),
@@ -84,9 +97,7 @@ fn compare_years(first: time.Year, last: time.Year) -> Period {
 }
 
 pub fn Report.methods_agree(self) -> Bool {
-  claim result == every period in @periods {
-    every pair in period.found.differences { not pair.is_unexplained() }
-  }
+  claim result == every period in @periods { comparison.is_all_explained(period.found) }
 
   @periods.all(period => not period.found.differences.any(pair => pair.is_unexplained()))
 }
