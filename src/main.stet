@@ -4,7 +4,15 @@ import time { YearMonth }
 import ./boundaries { NoBoundary }
 import ./clock
 import ./report { Report, agree_in_years }
+import ./shop { Shop }
 import ./tables
+
+// Nothing is printed until the C module has given its last answer, so a fault in it can't leave
+// part of a table behind.
+claim before Shop.longitudes(_) { io.write_stdout never called }
+claim before Shop.sunrise(_) { io.write_stdout never called }
+claim before Shop.old_tithis(_, _) { io.write_stdout never called }
+claim never uses Stdout except [io.write_stdout, cli.read, cli.report]  // Those two print the help.
 
 // Drafts lunar day (tithi) tables for a Nepali almanac. Years and months are Gregorian (AD).
 type Command =

@@ -103,13 +103,43 @@ pub fn Report.methods_agree(self) -> Bool {
 }
 
 pub fn Report.text(self) -> Text {
+  claim result.starts_with(@summary()) and result.ends_with(@listing())
+
+  @summary() + @listing()
+}
+
+fn Report.listing(self) -> Text {
+  // Every difference is written out, once and in order.
+  claim result.bytes == @periods
+    .flat_map(period => period.found.differences)
+    .flat_map(pair => "\n{difference(pair)}".bytes)
+
+  pairs = @periods.flat_map(period => period.found.differences)
+  var text = ""
+  for at, pair in pairs {
+    invariant text.bytes == pairs[..at].flat_map(each => "\n{difference(each)}".bytes)
+
+    text.add("\n{difference(pair)}")
+  }
+
+  text
+}
+
+fn Report.summary(self) -> Text {
+  claim result.contains("DRAFT: check against the official calendar")
+  claim if @methods_agree() {
+    result.contains("The two methods agree except at close calls.")
+  } else {
+    result.contains("The two methods DISAGREE")
+  }
+
   verdict = if @methods_agree() {
     "The two methods agree except at close calls."
   } else {
     "The two methods DISAGREE where no close call explains it. Look for UNEXPLAINED below."
   }
 
-  var text = """
+  """
     The old and new methods compared
     {tables.preamble()}
     {@totals()}
@@ -118,12 +148,6 @@ pub fn Report.text(self) -> Text {
     Each is followed by its entry in the new tables.
 
     """
-
-  for period in @periods {
-    for pair in period.found.differences { text.add("\n{difference(pair)}") }
-  }
-
-  text
 }
 
 table Column  | top: Str  | bottom: Str {

@@ -17,18 +17,35 @@ pub fn preamble() -> Text {
 }
 
 pub fn month_table(month: YearMonth) -> Text {
-  var text = """
+  // Below its heading, a table has an entry for each of the month's dates, once and in order.
+  claim if succeeds {
+    any days.reckon(first, last) returned reckoned {
+      first == month.first_day().day_number()
+        and last == month.last_day().day_number()
+        and result.bytes == heading(month).bytes + reckoned.flat_map(day => entry(day).bytes)
+    }
+  }
+
+  dates = days.reckon(month.first_day().day_number(), month.last_day().day_number())
+  var text = heading(month)
+  for at, day in dates {
+    invariant text.bytes == heading(month).bytes + dates[..at].flat_map(each => entry(each).bytes)
+
+    text.add(entry(day))
+  }
+
+  text
+}
+
+fn heading(month: YearMonth) -> Text {
+  claim result.contains("DRAFT: check against the official calendar")
+
+  """
     Lunar days for {time.month_names[month.month - 1]} {month.year} AD
     {preamble()}
     {columns("Date", "Sunrise", "Tithi at sunrise", "Begins", "Ends")}
 
     """
-
-  for day in days.reckon(month.first_day().day_number(), month.last_day().day_number()) {
-    text.add(entry(day))
-  }
-
-  text
 }
 
 fn columns(date: Str, sunrise: Str, name: Str, begins: Str, ends: Str) -> Text {
@@ -37,6 +54,21 @@ fn columns(date: Str, sunrise: Str, name: Str, begins: Str, ends: Str) -> Text {
 
 // A date's row, and the notes below it.
 pub fn entry(day: Day) -> Text {
+  claim if day.today.is_close_call() { result.contains("  CHECK\n") }
+
+  // A tithi that's passed over or repeated is always pointed out, with the mornings that show it.
+  claim if day.skipped() is some(span) {
+    result.contains(skipped_note(span, day.today, day.tomorrow))
+  }
+
+  claim if day.today.span.tithi == day.tomorrow.span.tithi {
+    result.contains(doubled_note("first", day.today, day.tomorrow))
+  }
+
+  claim if day.yesterday.span.tithi == day.today.span.tithi {
+    result.contains(doubled_note("second", day.yesterday, day.today))
+  }
+
   today = day.today
   var text = columns(
     "{clock.weekday_text(today.sunrise)} {clock.day_text(today.sunrise)}",
