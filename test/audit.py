@@ -11,12 +11,17 @@ FIRST, LAST = 1600, 2399
 MARGIN = timedelta(minutes=15)
 MONTHS = "Jan Feb Mar Apr May Jun Jul Aug Sep Oct Nov Dec".split()
 DRAFT = "DRAFT: check against the official calendar before printing."
+DAYS = """Pratipada Dwitiya Tritiya Chaturthi Panchami Shashthi Saptami Ashtami Navami Dashami
+          Ekadashi Dwadashi Trayodashi Chaturdashi""".split()
+NAMES = {before + number: f"{half} {number} {day}"
+         for before, half, last in ((0, "Shukla", "Purnima"), (15, "Krishna", "Aunsi"))
+         for number, day in enumerate([*DAYS, last], 1)}
+TITHIS = {name: tithi for tithi, name in NAMES.items()}
 NAME = r"(?:Shukla|Krishna) \d+ \w+"
 STAMP = r"\d\d \w{3} \d\d:\d\d:\d\d"
 ROW = re.compile(rf"(\w{{3}}) (\d\d \w{{3}})  (\S+)  ({NAME}) +({STAMP})  ({STAMP})(  CHECK)?")
 
 Row = namedtuple("Row", "sunrise tithi begins ends is_marked notes")
-names = {}
 
 
 def start(*arguments):
@@ -28,13 +33,6 @@ def finish(process):
     output = process.communicate()[0]
     assert process.returncode == 0, process.args
     return output
-
-
-def read_tithi(name):
-    half, day, _ = name.split()
-    tithi = int(day) + (15 if half == "Krishna" else 0)
-    assert names.setdefault(tithi, name) == name
-    return tithi
 
 
 def read_stamp(text, near):
@@ -61,7 +59,7 @@ def read_year(year):
             weekday, day, time, name, begins, ends, mark = ROW.fullmatch(line).groups()
             sunrise, begins, ends = (read_stamp(s, near) for s in (f"{day} {time}", begins, ends))
             assert sunrise.month == month and sunrise.strftime("%a") == weekday, line
-            rows.append(Row(sunrise, read_tithi(name), begins, ends, bool(mark), []))
+            rows.append(Row(sunrise, TITHIS[name], begins, ends, bool(mark), []))
     return rows
 
 
@@ -84,11 +82,11 @@ def expected_notes(before, row, after):
         if apart <= MARGIN:
             side = "before" if by < 0 else "after"
             offset = f"{apart.seconds // 60}m {apart.seconds % 60:02}s {side}" if apart else "exactly at"
-            yield f"Close call: it {event} {offset} sunrise, so the tithi may be {names[shift(row.tithi, by)]}."
+            yield f"Close call: it {event} {offset} sunrise, so the tithi may be {NAMES[shift(row.tithi, by)]}."
     for which, first, second in ("second", before, row), ("first", row, after):
         if first.tithi == second.tithi:
             assert row.begins <= first.sunrise < second.sunrise < row.ends
-            yield f"Doubled: the {which} of two dates with {names[row.tithi]}.{doubt(first, second)}"
+            yield f"Doubled: the {which} of two dates with {NAMES[row.tithi]}.{doubt(first, second)}"
             yield (f"begins {stamp(row.begins)}, sunrise {stamp(first.sunrise)}, "
                    f"sunrise {stamp(second.sunrise)}, ends {stamp(row.ends)}")
     if after.tithi == row.tithi:
@@ -98,7 +96,7 @@ def expected_notes(before, row, after):
     else:
         assert after.tithi == shift(row.tithi, 2)
         assert row.sunrise < row.ends < after.begins <= after.sunrise
-        yield f"Skipped: no sunrise falls in {names[shift(row.tithi, 1)]}.{doubt(row, after)}"
+        yield f"Skipped: no sunrise falls in {NAMES[shift(row.tithi, 1)]}.{doubt(row, after)}"
         yield (f"sunrise {stamp(row.sunrise)}, begins {stamp(row.ends)}, "
                f"ends {stamp(after.begins)}, sunrise {stamp(after.sunrise)}")
 
@@ -125,7 +123,7 @@ def audit_comparison(rows, report):
         old, old_after = old_tithi(row), old_tithi(after)
         differs = (old, old_after) != (row.tithi, after.tithi)
         if differs:
-            differences.append((str(row.sunrise.date()), names[old], names[row.tithi]))
+            differences.append((str(row.sunrise.date()), NAMES[old], NAMES[row.tithi]))
         totals.setdefault(row.sunrise.year // 100 * 100, Counter()).update(
             dates=1, close=row.is_marked,
             old_skipped=old_after == shift(old, 2), new_skipped=after.tithi == shift(row.tithi, 2),
