@@ -31,6 +31,24 @@ test "a difference shows both methods, and the times behind it" {
     """)
 }
 
+test "a close call moves a doubling, and each method's is shown" {
+  expect Report(2021, 2021).text().contains("""
+    2021-10-24: close call, with a boundary 9m 40s before sunrise 25 Oct 06:09:48
+      Old: Krishna 4 Chaturthi, doubled on the next date
+      New: Krishna 4 Chaturthi
+    Sun 24 Oct  06:09:10  Krishna 4 Chaturthi     24 Oct 03:18:14  25 Oct 06:00:08
+
+    2021-10-25: close call, with a boundary 9m 40s before sunrise 25 Oct 06:09:48
+      Old: Krishna 4 Chaturthi
+      New: Krishna 5 Panchami, doubled on the next date
+    Mon 25 Oct  06:09:48  Krishna 5 Panchami      25 Oct 06:00:08  26 Oct 08:40:41  CHECK
+      Close call: it begins 9m 40s before sunrise, so the tithi may be Krishna 4 Chaturthi.
+      Doubled: the first of two dates with Krishna 5 Panchami. In doubt: see 25 Oct.
+        begins 25 Oct 06:00:08, sunrise 25 Oct 06:09:48, sunrise 26 Oct 06:10:27, ends 26 Oct 08:40:41
+
+    """)
+}
+
 test "a wrong answer from the old method is reported as unexplained" {
   var old_tithis = Shop.old_tithis(date("2028-01-01").day_number(), 367)
   old_tithis[1] = 20
@@ -45,4 +63,26 @@ test "a wrong answer from the old method is reported as unexplained" {
       New: Shukla 4 Chaturthi
 
     """)
+}
+
+test "a wrong tithi where centuries meet or end is listed once for each date that it affects" {
+  (wrong_on, listed) = each(
+    ("1899-01-01", "1899-01-01"),
+    ("1899-12-31", "1899-12-30 1899-12-31"),
+    ("1900-01-01", "1899-12-31 1900-01-01"),
+    ("1901-01-01", "1900-12-31"),
+  )
+
+  first = date("1899-01-01").day_number()
+  var old_tithis = Shop.old_tithis(first, 731)
+  wrong_at = date(wrong_on).day_number() - first
+  old_tithis[wrong_at] = (old_tithis[wrong_at] + 14) % 30 + 1
+  Shop.old_tithis.answer_next(old_tithis[..366])
+  Shop.old_tithis.answer_next(old_tithis[365..])
+
+  report = Report(1899, 1900)
+  text = report.text()
+  expect not report.methods_agree() and text.contains("DISAGREE")
+  expect not text.contains("agree except at close calls")
+  expect text.lines().filter_map(line => line.strip_suffix(": UNEXPLAINED")).join(" ") == listed
 }
