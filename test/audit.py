@@ -4,13 +4,18 @@
 import os
 import re
 import subprocess
-from collections import Counter, namedtuple
+from collections import Counter, defaultdict, namedtuple
 from datetime import date, datetime, timedelta
+from itertools import zip_longest
 
 FIRST, LAST = 1600, 2399
 MARGIN = timedelta(minutes=15)
+DRIFT = timedelta(hours=1)  # The most that a tithi's length differs from the next one's.
 MONTHS = "Jan Feb Mar Apr May Jun Jul Aug Sep Oct Nov Dec".split()
-DRAFT = "DRAFT: check against the official calendar before printing."
+PREAMBLE = ["DRAFT: check against the official calendar before printing.",
+            "Sunrise is at Kathmandu, and times are Nepal Time (UTC+5:45).",
+            "CHECK marks a date with a boundary within 15 minutes of its sunrise."]
+COLUMNS = "Date        Sunrise   Tithi at sunrise        Begins           Ends"
 DAYS = """Pratipada Dwitiya Tritiya Chaturthi Panchami Shashthi Saptami Ashtami Navami Dashami
           Ekadashi Dwadashi Trayodashi Chaturdashi""".split()
 NAMES = {before + number: f"{half} {number} {day}"
@@ -21,7 +26,7 @@ NAME = r"(?:Shukla|Krishna) \d+ \w+"
 STAMP = r"\d\d \w{3} \d\d:\d\d:\d\d"
 ROW = re.compile(rf"(\w{{3}}) (\d\d \w{{3}})  (\S+)  ({NAME}) +({STAMP})  ({STAMP})(  CHECK)?")
 
-Row = namedtuple("Row", "sunrise tithi begins ends is_marked notes")
+Row = namedtuple("Row", "sunrise tithi begins ends is_marked entry")
 
 
 def start(*arguments):
@@ -50,16 +55,16 @@ def read_year(year):
     for month, table in enumerate(finish(start("table", year)).split("Lunar days for ")[1:], 1):
         lines = table.rstrip("\n").split("\n")
         assert lines[0].startswith(MONTHS[month - 1]) and lines[0].endswith(f" {year} AD")
-        assert lines[1] == DRAFT
+        assert lines[1:6] == [*PREAMBLE, "", COLUMNS]
         near = date(year, month, 1)
         for line in lines[6:]:
             if line.startswith(" "):
-                rows[-1].notes.append(line.strip())
+                rows[-1].entry.append(line)
                 continue
             weekday, day, time, name, begins, ends, mark = ROW.fullmatch(line).groups()
             sunrise, begins, ends = (read_stamp(s, near) for s in (f"{day} {time}", begins, ends))
             assert sunrise.month == month and sunrise.strftime("%a") == weekday, line
-            rows.append(Row(sunrise, TITHIS[name], begins, ends, bool(mark), []))
+            rows.append(Row(sunrise, TITHIS[name], begins, ends, bool(mark), [line]))
     return rows
 
 
@@ -76,13 +81,18 @@ def doubt(*rows):
     return f" In doubt: see {' and '.join(close)}." if close else ""
 
 
+def offset(boundary, sunrise):
+    if boundary == sunrise:
+        return "exactly at"
+    minutes, seconds = divmod(abs(boundary - sunrise).seconds, 60)
+    return f"{minutes}m {seconds:02}s {'before' if boundary < sunrise else 'after'}"
+
+
 def expected_notes(before, row, after):
     for event, boundary, by in ("begins", row.begins, -1), ("ends", row.ends, 1):
-        apart = abs(boundary - row.sunrise)
-        if apart <= MARGIN:
-            side = "before" if by < 0 else "after"
-            offset = f"{apart.seconds // 60}m {apart.seconds % 60:02}s {side}" if apart else "exactly at"
-            yield f"Close call: it {event} {offset} sunrise, so the tithi may be {NAMES[shift(row.tithi, by)]}."
+        if abs(boundary - row.sunrise) <= MARGIN:
+            yield (f"Close call: it {event} {offset(boundary, row.sunrise)} sunrise, "
+                   f"so the tithi may be {NAMES[shift(row.tithi, by)]}.")
     for which, first, second in ("second", before, row), ("first", row, after):
         if first.tithi == second.tithi:
             assert row.begins <= first.sunrise < second.sunrise < row.ends
@@ -101,13 +111,28 @@ def expected_notes(before, row, after):
                f"ends {stamp(after.begins)}, sunrise {stamp(after.sunrise)}")
 
 
+# No table has the mornings just outside the covered years, so they're estimated. That gives the exact
+# notes and totals, provided that the next tithi along holds that sunrise with time to spare.
+def morning_beyond(row, by):
+    length = row.ends - row.begins
+    sunrise = row.sunrise + timedelta(days=by)
+    begins, ends = row.begins + by * length, row.ends + by * length
+    assert begins + 2 * DRIFT < sunrise < ends - 2 * DRIFT, row
+    return Row(sunrise, shift(row.tithi, by), begins, ends, False, [])
+
+
+def with_neighbors(rows):
+    return zip([morning_beyond(rows[0], -1), *rows], rows, [*rows[1:], morning_beyond(rows[-1], 1)])
+
+
 def audit_tables(rows):
     assert (rows[0].sunrise.date(), rows[-1].sunrise.date()) == (date(FIRST, 1, 1), date(LAST, 12, 31))
-    for row in rows:
+    for before, row, after in with_neighbors(rows):
         assert row.begins <= row.sunrise < row.ends and row.is_marked == is_close(row), row
-    for before, row, after in zip(rows, rows[1:], rows[2:]):
         assert (row.sunrise.date() - before.sunrise.date()).days == 1, row
-        assert row.notes == list(expected_notes(before, row, after)), row
+        assert list(map(str.strip, row.entry[1:])) == list(expected_notes(before, row, after)), row
+        if row.ends == after.begins:
+            assert abs((after.ends - after.begins) - (row.ends - row.begins)) <= DRIFT, row
 
 
 # The old method last looks at the moon on the ten-minute mark before sunrise.
@@ -116,29 +141,52 @@ def old_tithi(row):
     return shift(row.tithi, -1) if row.begins > last_step else row.tithi
 
 
-def audit_comparison(rows, report):
-    differences, totals = [], {}
-    # The tables end with the last date, so its step to the next is left out of the last century.
-    for row, after in zip(rows, rows[1:]):
+def differs(row, after):
+    return (old_tithi(row), old_tithi(after)) != (row.tithi, after.tithi)
+
+
+def reading(today, tomorrow):
+    return NAMES[today] + {today: ", doubled on the next date",
+                           shift(today, 1): "",
+                           shift(today, 2): f", and then skips {NAMES[shift(today, 1)]}"}[tomorrow]
+
+
+def expected_difference(row, after):
+    missed = row if old_tithi(row) != row.tithi else after
+    assert missed.is_marked, missed
+    return [f"{row.sunrise.date()}: close call, with a boundary "
+            f"{offset(missed.begins, missed.sunrise)} sunrise {stamp(missed.sunrise)}",
+            f"  Old: {reading(old_tithi(row), old_tithi(after))}",
+            f"  New: {reading(row.tithi, after.tithi)}",
+            *row.entry]
+
+
+def expected_totals(rows):
+    centuries = defaultdict(Counter)
+    for _, row, after in with_neighbors(rows):
         old, old_after = old_tithi(row), old_tithi(after)
-        differs = (old, old_after) != (row.tithi, after.tithi)
-        if differs:
-            differences.append((str(row.sunrise.date()), NAMES[old], NAMES[row.tithi]))
-        totals.setdefault(row.sunrise.year // 100 * 100, Counter()).update(
+        centuries[row.sunrise.year // 100].update(
             dates=1, close=row.is_marked,
             old_skipped=old_after == shift(old, 2), new_skipped=after.tithi == shift(row.tithi, 2),
-            old_doubled=old_after == old, new_doubled=after.tithi == row.tithi, differences=differs)
+            old_doubled=old_after == old, new_doubled=after.tithi == row.tithi,
+            differences=differs(row, after), unexplained=0)
 
-    assert report.split("\n")[1] == DRAFT and "agree except at close calls" in report
-    assert re.findall(rf"^(\S+): .*\n  Old: ({NAME}).*\n  New: ({NAME})", report, re.M) == differences
-    assert "UNEXPLAINED" not in report
-    printed = {int(first): list(map(int, figures.split()))
-               for first, figures in re.findall(r"^(\d{4})-\d{4} (.*)", report, re.M)}
-    assert list(printed) == list(totals)
-    for century in list(totals)[:-1]:
-        assert printed[century] == [*totals[century].values(), 0], century
-    total = re.search(r"^Total (.*)", report, re.M)[1]
-    assert list(map(int, total.split())) == list(map(sum, zip(*printed.values())))
+    figures = {f"{century}00-{century}99": counts.values() for century, counts in centuries.items()}
+    figures["Total"] = [sum(column) for column in zip(*figures.values())]
+    return ["Close Skipped Skipped Doubled Doubled",
+            "Years AD Dates calls by old by new by old by new Differences Unexplained",
+            *(" ".join([label, *map(str, numbers)]) for label, numbers in figures.items())]
+
+
+def audit_comparison(rows, report):
+    title, totals, verdict, *listed = (block.splitlines() for block in report.split("\n\n"))
+    assert title[1:] == PREAMBLE
+    assert [" ".join(line.split()) for line in totals] == expected_totals(rows), totals
+    assert verdict[0] == "The two methods agree except at close calls." and "UNEXPLAINED" not in report
+    differences = [expected_difference(row, after)
+                   for _, row, after in with_neighbors(rows) if differs(row, after)]
+    for printed, expected in zip_longest(listed, differences):
+        assert printed == expected, (printed, expected)
 
 
 with start("compare", "--from", FIRST, "--to", LAST) as comparing:
