@@ -52,6 +52,13 @@ test "a comparison succeeds if every difference is at a close call" {
   expect output().contains("\nDRAFT: ")
 }
 
+test "a comparison runs from 1800 to 2199 by default" {
+  (option, year) = each(("--to", "1800"), ("--from", "2199"))
+  Env.arguments = ["compare", option, year]
+  expect main() == 0 and output().contains("\n{year}-{year}    365 ")
+  expect output().contains("\nTotal        365 ")
+}
+
 test "a comparison with an unexplained difference is printed, and exits with 1" {
   Shop.old_tithis.answer_next(List.filled(367, tithi.Tithi(4)))
   Env.arguments = ["compare", "--from", "2028", "--to", "2028"]
