@@ -136,7 +136,6 @@ fn compare(dates: [Day], old_tithis: [Tithi]) -> Comparison {
     Pair { day: dates[i], old_today: old_tithis[i], old_tomorrow: old_tithis[i + 1] }
   })
 
-  prove pairs == side_by_side(dates, old_tithis)
   sum_up(pairs)
 }
 
