@@ -17,6 +17,7 @@
 4. A date with a boundary too near its sunrise to trust is always marked for the editor.
 5. The old and new methods agree except at those close calls, and no difference goes unreported.
 6. Every table says that it's a draft, to be checked against the official calendar.
+7. An impossible answer from the C module, or a crash, stops the program before it prints anything.
 
 ## Other rules
 - A tithi that begins in the very second of sunrise is the date's tithi. One that ends then is not.
@@ -27,3 +28,5 @@
 - A close call only explains a difference if the old method chose the tithi just across that boundary.
 - A date is listed as a difference if the methods give it, or the next date, different tithis. So one
   missed boundary is listed twice, once for each skip or doubling that it can move.
+- An answer from the C module is impossible if it's an angle outside 0 to 360 degrees, a sunrise outside
+  04:00:00 to 08:00:00, a tithi outside 1 to 30, or not a number. An angle of exactly 360 counts as 0.

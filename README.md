@@ -21,7 +21,8 @@ UTC+5:45 in every century. A date in a table looks like this:
 
 `compare` counts each method's skipped and doubled days by century, and then lists every difference.
 It exits with 1 if there's one that no close call explains. Either command exits with 2 for a wrong
-command line, and with 3 if output was lost or a boundary couldn't be found.
+command line, with 3 if output was lost or a boundary couldn't be found, and with 101 if the C module
+crashes or gives an impossible answer.
 
 ## The two methods
 - **The shop's C module,** legacy/panchanga.c, has short formulas for the sun, the moon and sunrise
@@ -36,21 +37,42 @@ command line, and with 3 if output was lost or a boundary couldn't be found.
   the earth's uncertain spin in distant years. It's also longer than the old method's step.
 
 ## What's proved
-These hold whatever the C module answers, whenever the program gets a result.
-- Each date gets the tithi whose beginning and end enclose its sunrise.
-- Each of those boundaries is a second at which the C module's moon has completed the tithi's
-  multiple of twelve degrees on the sun, and hadn't a second earlier.
+These hold whatever the C module answers, whenever the program gets a result. That it gets one is
+only tested.
+
+**The reckoning**
+- Each date gets the tithi whose beginning and end enclose the C module's sunrise for it. So do the
+  mornings just before and after a month, which decide what's skipped or doubled at its ends.
+- Each of those boundaries, and a skipped tithi's too, is a second at which the C module's moon has
+  completed the tithi's multiple of twelve degrees on the sun, and hadn't a second earlier. The proof
+  says nothing of where that moon is in between.
 - A tithi counts as skipped just when the next date would otherwise pass over it, and it then lies
   between the two sunrises. It counts as doubled just when it holds both sunrises.
 - A date is a close call just when its tithi begins or ends within 15 minutes of sunrise.
-- Given the two methods' tithis for a run of dates, every date where they differ, or where a skip or
-  a doubling does, is kept as a difference. It counts as unexplained if a tithi differs on a date
-  that isn't a close call.
+
+**The comparison**
+- The centuries hold each date of the years asked for just once, and no other date.
+- Each date's new tithi is set beside the one that the C module's old reckoning gave that same date.
+- The differences are just the dates on which the methods give that date, or the next, different
+  tithis. That takes in every skip or doubling on which they differ.
+- A difference is unexplained unless each tithi that differs is the one just across a close call's
+  boundary. The report says that the methods agree, and `compare` returns 0, if none is unexplained.
+  Otherwise it says that they disagree, and returns 1. So after a 0, both methods gave the same tithi
+  to every date that isn't a close call.
+- Each century's counts of dates, close calls, skips and doublings are right.
+
+**The text**
+- A month's table has the draft label, and an entry for each of its dates, once and in order.
+- An entry has CHECK if it's a close call, and a note for each skip or doubling.
+- What `compare` prints has the draft label, and a paragraph for each difference, once and in order.
+- No table or report is printed until the C module has given its last answer.
 
 ## What's only tested or checked
-- **All printing is only tested,** as are the totals, the split into centuries and the exit codes.
-  test/audit.py reads all 800 years of tables, and works out every mark, note and difference again
-  from the printed times.
+- **What a row, a note or a difference says is only tested,** including its names and times, and so is
+  that there's no needless mark or note. So are the printed table of totals, reading the command line,
+  the choice of months, and main's exit codes. test/audit.py reads all 800 years of tables, and works
+  out every mark, note, difference and total again from the printed times and its own list of names.
+  It has to estimate the two mornings just outside those years, which are hours from any boundary.
 - **That the methods agree except at close calls** is checked on every comparison, and tested for all
   800 years. So is the solver's finding every boundary.
 - **The astronomy is only tested,** against other formulas and a few known eclipses, festivals and
@@ -58,4 +80,5 @@ These hold whatever the C module answers, whenever the program gets a result.
   and full moon in the 800 years is within five minutes of a separate series, which shares the
   module's estimate of the earth's spin.
 - **The C module's answers are checked as they arrive.** An impossible angle, sunrise or tithi, or a
-  crash, stops the program before it prints anything.
+  crash, stops the program before it prints anything. test/faulty_module.py builds the program around
+  a faulty module to try each of those. An answer that's wrong but possible isn't caught this way.
