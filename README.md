@@ -70,9 +70,10 @@ only tested.
 ## What's only tested or checked
 - **What a row, a note or a difference says is only tested,** including its names and times, and so is
   that there's no needless mark or note. So are the printed table of totals, reading the command line,
-  the choice of months, and main's exit codes. test/audit.py reads all 800 years of tables, and works
-  out every mark, note, difference and total again from the printed times and its own list of names.
-  It has to estimate the two mornings just outside those years, which are hours from any boundary.
+  the choice of months, the other exit codes, and that the comparison's 0 or 1 reaches the shell.
+  test/audit.py reads all 800 years of tables, and works out every mark, note, difference and total
+  again from the printed times and its own list of names. It has to estimate the two mornings just
+  outside those years, which are hours from any boundary.
 - **That the methods agree except at close calls** is checked on every comparison, and tested for all
   800 years. So is the solver's finding every boundary.
 - **The astronomy is only tested,** against other formulas and a few known eclipses, festivals and
