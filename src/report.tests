@@ -86,3 +86,9 @@ test "a wrong tithi where centuries meet or end is listed once for each date tha
   expect not text.contains("agree except at close calls")
   expect text.lines().filter_map(line => line.strip_suffix(": UNEXPLAINED")).join(" ") == listed
 }
+
+// The new method gives 31 December and 1 January the same tithi, and the old one doesn't.
+test "a doubling that began last year is reported, if only one method has it" {
+  year = each(1605, 1876)
+  expect Report(year, year).text().contains("\n{year}-01-01: close call")
+}
