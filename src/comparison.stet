@@ -167,6 +167,29 @@ pub spec fn is_all_explained(found: Comparison) -> Bool {
   every pair in found.differences { not pair.is_unexplained() }
 }
 
+// Whether the old tithis of three dates give the middle one the tithi, the doublings and the skip
+// that the new tables show for it.
+spec fn reads_the_same(day: Day, before: Int, here: Int, after: Int) -> Bool {
+  here == day.today.span.tithi
+    and (before == here) == (day.yesterday.span.tithi == here)
+    and after == day.tomorrow.span.tithi
+}
+
+// Whether both methods were run on this date and its neighbors, and it's among the differences
+// unless their almanacs would say the same of it.
+pub spec fn is_same_or_listed(number: Int, found: Comparison) -> Bool {
+  any days.reckon(from, _) returned dates {
+    any Shop.old_tithis(old_from, _) returned old_tithis {
+      dates.get(number - from) is some(day)
+        and old_tithis.get(number - 1 - old_from) is some(before)
+        and old_tithis.get(number - old_from) is some(here)
+        and old_tithis.get(number + 1 - old_from) is some(after)
+        and (reads_the_same(day, before, here, after)
+          or any pair in found.differences { pair.day == day })
+    }
+  }
+}
+
 // Runs both methods on the dates from `first` to `last`, including both.
 pub fn compare_dates(first: DayNumber, last: DayNumber) -> Comparison {
   require first <= last
@@ -176,6 +199,11 @@ pub fn compare_dates(first: DayNumber, last: DayNumber) -> Comparison {
 
   claim if succeeds and is_all_explained(result) {
     every number in first..=last { agree_on(number) }
+  }
+
+  // The editor hears of every date that the two almanacs would print differently.
+  claim if succeeds {
+    every number in first..=last { is_same_or_listed(number, result) }
   }
 
   dates = days.reckon(first, last)
