@@ -26,7 +26,8 @@
 - A skip or a doubling is "in doubt" if either of its two sunrises is a close call.
 - "Next year" goes by the date in Nepal.
 - A close call only explains a difference if the old method chose the tithi just across that boundary.
-- A date is listed as a difference if the methods give it, or the next date, different tithis. So one
-  missed boundary is listed twice, once for each skip or doubling that it can move.
+- One missed boundary is listed under each date whose entry it changes: its own, the one before, and
+  the one after if they share a tithi. Which years are compared has no effect on whether a date is listed.
+- The totals count a skip or a doubling once, in the century of its first sunrise.
 - An answer from the C module is impossible if it's an angle outside 0 to 360 degrees, a sunrise outside
   04:00:00 to 08:00:00, a tithi outside 1 to 30, or not a number. An angle of exactly 360 counts as 0.

@@ -53,8 +53,9 @@ only tested.
 **The comparison**
 - The centuries hold each date of the years asked for just once, and no other date.
 - Each date's new tithi is set beside the one that the C module's old reckoning gave that same date.
-- The differences are just the dates on which the methods give that date, or the next, different
-  tithis. That takes in every skip or doubling on which they differ.
+- The differences are just the dates on which the methods differ about the date's tithi, the next
+  date's, or whether it repeats the one before. That takes in every skip or doubling that either
+  method would note under a date and the other wouldn't, even on the first date.
 - A difference is unexplained unless each tithi that differs is the one just across a close call's
   boundary. The report says that the methods agree, and `compare` returns 0, if none is unexplained.
   Otherwise it says that they disagree, and returns 1. So after a 0, both methods gave the same tithi

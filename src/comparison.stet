@@ -17,8 +17,18 @@ pub fn step(today: Tithi, tomorrow: Tithi) -> Step {
   }
 }
 
-// A date as the new method has it, and the tithis that the old method gives it and the next date.
-pub data Pair { day: Day, old_today: Tithi, old_tomorrow: Tithi }
+// A date as the new method has it, and the tithis that the old method gives it and its neighbors.
+pub data Pair { day: Day, old_yesterday: Tithi, old_today: Tithi, old_tomorrow: Tithi }
+
+pub fn Pair.is_old_second_of_two(self) -> Bool { @old_yesterday == @old_today }
+
+// Whether just one of the methods makes this the second date of a doubled tithi.
+fn Pair.differs_on_second_of_two(self) -> Bool {
+  claim result
+    != ((@old_yesterday == @old_today) == (@day.yesterday.span.tithi == @day.today.span.tithi))
+
+  @is_old_second_of_two() != @day.is_second_of_two()
+}
 
 pub fn Pair.old_step(self) -> Step {
   claim (result is :doubled) == (@old_tomorrow == @old_today)
@@ -36,15 +46,24 @@ pub fn Pair.new_step(self) -> Step {
   step(@day.today.tithi(), @day.tomorrow.tithi())
 }
 
-// The next date's tithi counts too, since it decides what's skipped or doubled after this one.
+// Whether the old tithis of three dates give the middle one the tithi, the doublings and the skip
+// that the new tables show for it.
+spec fn reads_the_same(day: Day, before: Int, here: Int, after: Int) -> Bool {
+  here == day.today.span.tithi
+    and (before == here) == (day.yesterday.span.tithi == here)
+    and after == day.tomorrow.span.tithi
+}
+
+// The next date's tithi counts too, since it decides what's skipped or doubled after this one. The
+// date before only shows in this one's entry if they share a tithi.
 pub fn Pair.differs(self) -> Bool {
   claim if @old_today != @day.today.span.tithi or @old_step() != @new_step() { result }
   claim if @old_tomorrow != @day.tomorrow.span.tithi { result }
-  claim if @old_today == @day.today.span.tithi and @old_tomorrow == @day.tomorrow.span.tithi {
-    not result
-  }
+  claim result != reads_the_same(@day, @old_yesterday, @old_today, @old_tomorrow)
 
-  @old_today != @day.today.tithi() or @old_tomorrow != @day.tomorrow.tithi()
+  @old_today != @day.today.tithi()
+    or @old_tomorrow != @day.tomorrow.tithi()
+    or @differs_on_second_of_two()
 }
 
 // A close call only excuses the tithi that's just across its boundary, and not any answer at all.
@@ -70,9 +89,13 @@ pub fn Pair.is_unexplained(self) -> Bool {
 
   claim if result { @differs() }
   claim result
-    != (is_within_doubt(@old_today, @day.today) and is_within_doubt(@old_tomorrow, @day.tomorrow))
+    == (not is_within_doubt(@old_today, @day.today)
+      or not is_within_doubt(@old_tomorrow, @day.tomorrow)
+      or (@differs_on_second_of_two() and not is_within_doubt(@old_yesterday, @day.yesterday)))
 
-  not (is_acceptable(@old_today, @day.today) and is_acceptable(@old_tomorrow, @day.tomorrow))
+  not is_acceptable(@old_today, @day.today)
+    or not is_acceptable(@old_tomorrow, @day.tomorrow)
+    or (@differs_on_second_of_two() and not is_acceptable(@old_yesterday, @day.yesterday))
 }
 
 pub data Counts { skipped: Size, doubled: Size }
@@ -116,24 +139,37 @@ fn sum_up(pairs: [Pair]) -> Comparison {
 }
 
 spec fn side_by_side(dates: [Day], old_tithis: [Tithi]) -> [Pair] {
-  if old_tithis.size != dates.size + 1 { return [] }
-  range_list(0, dates.size)
-    .map(i => Pair { day: dates[i], old_today: old_tithis[i], old_tomorrow: old_tithis[i + 1] })
+  if old_tithis.size != dates.size + 2 { return [] }
+  range_list(0, dates.size).map(i => Pair {
+    day: dates[i],
+    old_yesterday: old_tithis[i],
+    old_today: old_tithis[i + 1],
+    old_tomorrow: old_tithis[i + 2],
+  })
 }
 
-// `old_tithis` has one for each date, and one more for the date after the last.
+// `old_tithis` runs from the date before the first to the date after the last.
 fn compare(dates: [Day], old_tithis: [Tithi]) -> Comparison {
-  require old_tithis.size == dates.size + 1
+  require old_tithis.size == dates.size + 2
   claim every i, day in dates {
-    pair = Pair { day, old_today: old_tithis[i], old_tomorrow: old_tithis[i + 1] }
+    pair = Pair {
+      day,
+      old_yesterday: old_tithis[i],
+      old_today: old_tithis[i + 1],
+      old_tomorrow: old_tithis[i + 2],
+    }
+
     if pair.differs() { result.differences.has(pair) }
   }
 
   claim every pair in result.differences { pair.differs() }
   claim sums_up(result, side_by_side(dates, old_tithis))
 
-  pairs = List.filled_by(dates.size, i => {
-    Pair { day: dates[i], old_today: old_tithis[i], old_tomorrow: old_tithis[i + 1] }
+  pairs = List.filled_by(dates.size, i => Pair {
+    day: dates[i],
+    old_yesterday: old_tithis[i],
+    old_today: old_tithis[i + 1],
+    old_tomorrow: old_tithis[i + 2],
   })
 
   sum_up(pairs)
@@ -145,8 +181,8 @@ pub spec fn is_comparison_of(first: Int, last: Int, found: Comparison) -> Bool {
     from == first
       and to == last
       and any Shop.old_tithis(old_from, _) returned old_tithis {
-        old_from == first
-          and old_tithis.size == dates.size + 1
+        old_from == first - 1
+          and old_tithis.size == dates.size + 2
           and sums_up(found, side_by_side(dates, old_tithis))
       }
   }
@@ -165,14 +201,6 @@ pub spec fn agree_on(number: Int) -> Bool {
 
 pub spec fn is_all_explained(found: Comparison) -> Bool {
   every pair in found.differences { not pair.is_unexplained() }
-}
-
-// Whether the old tithis of three dates give the middle one the tithi, the doublings and the skip
-// that the new tables show for it.
-spec fn reads_the_same(day: Day, before: Int, here: Int, after: Int) -> Bool {
-  here == day.today.span.tithi
-    and (before == here) == (day.yesterday.span.tithi == here)
-    and after == day.tomorrow.span.tithi
 }
 
 // Whether both methods were run on this date and its neighbors, and it's among the differences
@@ -207,5 +235,5 @@ pub fn compare_dates(first: DayNumber, last: DayNumber) -> Comparison {
   }
 
   dates = days.reckon(first, last)
-  compare(dates, Shop.old_tithis(first, dates.size + 1))
+  compare(dates, Shop.old_tithis(first - 1, dates.size + 2))
 }

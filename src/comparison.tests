@@ -27,14 +27,15 @@ test "the two methods agree except at close calls" (first: Covered) {
 }
 
 // Tithi 1 begins a minute before the second date's sunrise, so the new method gives 29, 1, 2, 3.
-fn against(old_tithis: [Tithi]) -> Comparison {
+// It gives 28 to the date before those.
+fn against(old_tithis: [Tithi], before: Tithi = 28) -> Comparison {
   with Shop = SteadySky { pace: 150, new_moon: clock.day + six - 60 } {
-    compare(days.reckon(0, 2), old_tithis)
+    compare(days.reckon(0, 2), [before] + old_tithis)
   }
 }
 
-fn verdicts(old_tithis: [Tithi]) -> List<Bool> {
-  against(old_tithis).differences.map(pair => pair.is_unexplained())
+fn verdicts(old_tithis: [Tithi], before: Tithi = 28) -> List<Bool> {
+  against(old_tithis, before).differences.map(pair => pair.is_unexplained())
 }
 
 test "the same tithis make no difference, and the same counts" {
@@ -50,7 +51,7 @@ test "a close call moves a skip, and both dates are listed" {
 }
 
 test "a close call doesn't excuse the tithi on its far side" {
-  expect verdicts([29, 2, 2, 3]) == [true, true]
+  expect verdicts([29, 2, 2, 3]) == [true, true, true]
   expect against([29, 2, 2, 3]).by_old == Counts { skipped: 0, doubled: 1 }
 }
 
@@ -58,4 +59,9 @@ test "a difference away from a close call is unexplained, even at either end" {
   expect verdicts([30, 1, 2, 3]) == [true]
   expect verdicts([29, 1, 1, 3]) == [true, true]
   expect verdicts([29, 1, 2, 2]) == [true]
+}
+
+test "the date before the first only counts if it decides a doubling" {
+  expect verdicts([29, 1, 2, 3], before: 29) == [true]
+  expect verdicts([29, 1, 2, 3], before: 27) == []
 }

@@ -60,7 +60,7 @@ test "a comparison runs from 1800 to 2199 by default" {
 }
 
 test "a comparison with an unexplained difference is printed, and exits with 1" {
-  Shop.old_tithis.answer_next(List.filled(367, tithi.Tithi(4)))
+  Shop.old_tithis.answer_next(List.filled(368, tithi.Tithi(4)))
   Env.arguments = ["compare", "--from", "2028", "--to", "2028"]
   expect main() == 1 and output().contains("\n2028-12-31: UNEXPLAINED")
 }

@@ -144,7 +144,7 @@ fn Report.summary(self) -> Text {
     {tables.preamble()}
     {@totals()}
     {verdict}
-    A date is listed as a difference if the methods give it, or the next date, different tithis.
+    A date is listed as a difference if the methods differ on its tithi, a skip or a doubling.
     Each is followed by its entry in the new tables.
 
     """
@@ -199,10 +199,12 @@ fn row(label: Str, cell: fn(Column) -> Text) -> List<Text> {
 
 fn difference(pair: Pair) -> Text {
   day = pair.day
+  by_old = reading(pair.is_old_second_of_two(), pair.old_today, pair.old_step(), pair.old_tomorrow)
+  by_new = reading(day.is_second_of_two(), day.today.tithi(), pair.new_step(), day.tomorrow.tithi())
   """
     {clock.date(day.today.sunrise)}: {cause(pair)}
-      Old: {reading(pair.old_today, pair.old_step(), pair.old_tomorrow)}
-      New: {reading(day.today.tithi(), pair.new_step(), day.tomorrow.tithi())}
+      Old: {by_old}
+      New: {by_new}
     {tables.entry(day)}
     """
 }
@@ -211,19 +213,24 @@ fn cause(pair: Pair) -> Text {
   if pair.is_unexplained() { return "UNEXPLAINED" }
   morning = if pair.old_today != pair.day.today.tithi() {
     pair.day.today
-  } else {
+  } else if pair.old_tomorrow != pair.day.tomorrow.tithi() {
     pair.day.tomorrow
+  } else {
+    pair.day.yesterday
   }
 
   offset = clock.offset_text(morning.nearest_boundary(), morning.sunrise)
   "close call, with a boundary {offset} sunrise {clock.day_and_time_text(morning.sunrise)}"
 }
 
-fn reading(today: Tithi, step: Step, tomorrow: Tithi) -> Text {
-  match step {
-    :ordinary => tithi.name(today)
-    :doubled => "{tithi.name(today)}, doubled on the next date"
-    :skipped => "{tithi.name(today)}, and then skips {tithi.name(tithi.next(today))}"
-    :jumped => "{tithi.name(today)}, and then jumps to {tithi.name(tomorrow)}"
+fn reading(is_second_of_two: Bool, today: Tithi, step: Step, tomorrow: Tithi) -> Text {
+  before = if is_second_of_two { ", doubled from the date before" } else { "" }
+  after: Text = match step {
+    :ordinary => ""
+    :doubled => ", doubled on the next date"
+    :skipped => ", and then skips {tithi.name(tithi.next(today))}"
+    :jumped => ", and then jumps to {tithi.name(tomorrow)}"
   }
+
+  "{tithi.name(today)}{before}{after}"
 }

@@ -39,19 +39,24 @@ test "a close call moves a doubling, and each method's is shown" {
     Sun 24 Oct  06:09:10  Krishna 4 Chaturthi     24 Oct 03:18:14  25 Oct 06:00:08
 
     2021-10-25: close call, with a boundary 9m 40s before sunrise 25 Oct 06:09:48
-      Old: Krishna 4 Chaturthi
+      Old: Krishna 4 Chaturthi, doubled from the date before
       New: Krishna 5 Panchami, doubled on the next date
     Mon 25 Oct  06:09:48  Krishna 5 Panchami      25 Oct 06:00:08  26 Oct 08:40:41  CHECK
       Close call: it begins 9m 40s before sunrise, so the tithi may be Krishna 4 Chaturthi.
       Doubled: the first of two dates with Krishna 5 Panchami. In doubt: see 25 Oct.
         begins 25 Oct 06:00:08, sunrise 25 Oct 06:09:48, sunrise 26 Oct 06:10:27, ends 26 Oct 08:40:41
 
+    2021-10-26: close call, with a boundary 9m 40s before sunrise 25 Oct 06:09:48
+      Old: Krishna 5 Panchami
+      New: Krishna 5 Panchami, doubled from the date before
+    Tue 26 Oct  06:10:27  Krishna 5 Panchami      25 Oct 06:00:08  26 Oct 08:40:41
+
     """)
 }
 
 test "a wrong answer from the old method is reported as unexplained" {
-  var old_tithis = Shop.old_tithis(date("2028-01-01").day_number(), 367)
-  old_tithis[1] = 20
+  var old_tithis = Shop.old_tithis(date("2027-12-31").day_number(), 368)
+  old_tithis[2] = 20
   Shop.old_tithis.answer_next(old_tithis)
 
   report = Report(2028, 2028)
@@ -73,11 +78,11 @@ test "a wrong tithi where centuries meet or end is listed once for each date tha
     ("1901-01-01", "1900-12-31"),
   )
 
-  first = date("1899-01-01").day_number()
-  var old_tithis = Shop.old_tithis(first, 731)
+  first = date("1898-12-31").day_number()
+  var old_tithis = Shop.old_tithis(first, 732)
   wrong_at = date(wrong_on).day_number() - first
   old_tithis[wrong_at] = (old_tithis[wrong_at] + 14) % 30 + 1
-  Shop.old_tithis.answer_next(old_tithis[..366])
+  Shop.old_tithis.answer_next(old_tithis[..367])
   Shop.old_tithis.answer_next(old_tithis[365..])
 
   report = Report(1899, 1900)
