@@ -66,6 +66,7 @@ only tested.
 - A month's table has the draft label, and an entry for each of its dates, once and in order.
 - An entry has CHECK if it's a close call, and a note for each skip or doubling.
 - What `compare` prints has the draft label, and a paragraph for each difference, once and in order.
+  The paragraph begins with its date, is headed UNEXPLAINED just if it is so, and has the date's entry.
 - No table or report is printed until the C module has given its last answer.
 
 ## What's only tested or checked

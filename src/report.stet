@@ -103,7 +103,7 @@ pub fn Report.methods_agree(self) -> Bool {
 }
 
 pub fn Report.text(self) -> Text {
-  claim result.starts_with(@summary()) and result.ends_with(@listing())
+  claim result.bytes == @summary().bytes + @listing().bytes
 
   @summary() + @listing()
 }
@@ -198,6 +198,10 @@ fn row(label: Str, cell: fn(Column) -> Text) -> List<Text> {
 }
 
 fn difference(pair: Pair) -> Text {
+  // The editor is told which date it is, and is shown the times behind it.
+  claim result.starts_with("{clock.date(pair.day.today.sunrise)}: {cause(pair)}\n")
+  claim result.contains(tables.entry(pair.day))
+
   day = pair.day
   by_old = reading(pair.is_old_second_of_two(), pair.old_today, pair.old_step(), pair.old_tomorrow)
   by_new = reading(day.is_second_of_two(), day.today.tithi(), pair.new_step(), day.tomorrow.tithi())
@@ -210,6 +214,8 @@ fn difference(pair: Pair) -> Text {
 }
 
 fn cause(pair: Pair) -> Text {
+  claim (result == "UNEXPLAINED") == pair.is_unexplained()
+
   if pair.is_unexplained() { return "UNEXPLAINED" }
   morning = if pair.old_today != pair.day.today.tithi() {
     pair.day.today
