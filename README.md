@@ -64,14 +64,15 @@ only tested.
 
 **The text**
 - A month's table has the draft label, and an entry for each of its dates, once and in order.
-- An entry has CHECK if it's a close call, and a note for each skip or doubling.
+- An entry begins with a row that has its sunrise, its tithi and both boundaries. It has CHECK if it's
+  a close call, and a note for each skip or doubling that has the tithi and the four times that show it.
 - What `compare` prints has the draft label, and a paragraph for each difference, once and in order.
   The paragraph begins with its date, is headed UNEXPLAINED just if it is so, and has the date's entry.
 - No table or report is printed until the C module has given its last answer.
 
 ## What's only tested or checked
-- **What a row, a note or a difference says is only tested,** including its names and times, and so is
-  that there's no needless mark or note. So are the printed table of totals, reading the command line,
+- **The rest of what a row, a note or a difference says is only tested.** That includes how names, dates
+  and times are spelled, which label each has, and that there's no needless mark or note. So are the printed table of totals, reading the command line,
   the choice of months, the other exit codes, and that the comparison's 0 or 1 reaches the shell.
   test/audit.py reads all 800 years of tables, and works out every mark, note, difference and total
   again from the printed times and its own list of names. It has to estimate the two mornings just

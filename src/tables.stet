@@ -49,11 +49,14 @@ fn heading(month: YearMonth) -> Text {
 }
 
 fn columns(date: Str, sunrise: Str, name: Str, begins: Str, ends: Str) -> Text {
+  claim result.contains(sunrise) and result.contains(name) and result.contains(begins)
+
   "{date.pad_end(12)}{sunrise.pad_end(10)}{name.pad_end(24)}{begins.pad_end(17)}{ends}"
 }
 
 // A date's row, and the notes below it.
 pub fn entry(day: Day) -> Text {
+  claim result.starts_with(row(day.today))
   claim if day.today.is_close_call() { result.contains("  CHECK\n") }
 
   // A tithi that's passed over or repeated is always pointed out, with the mornings that show it.
@@ -70,19 +73,27 @@ pub fn entry(day: Day) -> Text {
   }
 
   today = day.today
-  var text = columns(
-    "{clock.weekday_text(today.sunrise)} {clock.day_text(today.sunrise)}",
-    clock.time_text(today.sunrise),
-    tithi.name(today.tithi()),
-    day_and_time_text(today.span.begins),
-    day_and_time_text(today.span.ends),
-  )
-
+  var text = row(today)
   text.add(if today.is_close_call() { "  CHECK\n{close_call_note(today)}" } else { "\n" })
   if day.is_second_of_two() { text.add(doubled_note("second", day.yesterday, today)) }
   if day.is_first_of_two() { text.add(doubled_note("first", today, day.tomorrow)) }
   if day.skipped() is some(span) { text.add(skipped_note(span, today, day.tomorrow)) }
   text
+}
+
+fn row(morning: Morning) -> Text {
+  claim result.contains(tithi.name(morning.span.tithi))
+  claim result.contains(clock.time_text(morning.sunrise))
+  claim result.contains(day_and_time_text(morning.span.begins))
+  claim result.ends_with(day_and_time_text(morning.span.ends))
+
+  columns(
+    "{clock.weekday_text(morning.sunrise)} {clock.day_text(morning.sunrise)}",
+    clock.time_text(morning.sunrise),
+    tithi.name(morning.tithi()),
+    day_and_time_text(morning.span.begins),
+    day_and_time_text(morning.span.ends),
+  )
 }
 
 fn close_call_note(morning: Morning) -> Text {
@@ -94,6 +105,10 @@ fn close_call_note(morning: Morning) -> Text {
 
 fn doubled_note(which: Str, first: Morning, second: Morning) -> Text {
   proved require first.span.begins <= first.sunrise < second.sunrise < first.span.ends
+  claim result.starts_with("  Doubled: ") and result.contains(tithi.name(first.span.tithi))
+  claim every at in [first.span.begins, first.sunrise, second.sunrise, first.span.ends] {
+    result.contains(day_and_time_text(at))
+  }
 
   span = first.span
   "  Doubled: the {which} of two dates with {tithi.name(span.tithi)}.{doubt(first, second)}\n"
@@ -107,6 +122,10 @@ fn doubled_note(which: Str, first: Morning, second: Morning) -> Text {
 
 fn skipped_note(span: Span, before: Morning, after: Morning) -> Text {
   proved require before.sunrise < span.begins < span.ends <= after.sunrise
+  claim result.starts_with("  Skipped: ") and result.contains(tithi.name(span.tithi))
+  claim every at in [before.sunrise, span.begins, span.ends, after.sunrise] {
+    result.contains(day_and_time_text(at))
+  }
 
   "  Skipped: no sunrise falls in {tithi.name(span.tithi)}.{doubt(before, after)}\n" + evidence([
     ("sunrise", before.sunrise),
