@@ -63,6 +63,7 @@ only tested.
 - Each century's counts of dates, close calls, skips and doublings are right.
 
 **The text**
+- What `table` prints has the whole table of each month that was asked for.
 - A month's table has the draft label, and an entry for each of its dates, once and in order.
 - An entry begins with a row that has its sunrise, its tithi and both boundaries. It has CHECK if it's
   a close call, and a note for each skip or doubling that has the tithi and the four times that show it.
@@ -73,7 +74,7 @@ only tested.
 ## What's only tested or checked
 - **The rest of what a row, a note or a difference says is only tested.** That includes how names, dates
   and times are spelled, which label each has, and that there's no needless mark or note. So are the printed table of totals, reading the command line,
-  the choice of months, the other exit codes, and that the comparison's 0 or 1 reaches the shell.
+  that no other month is printed, the other exit codes, and that the comparison's 0 or 1 reaches the shell.
   test/audit.py reads all 800 years of tables, and works out every mark, note, difference and total
   again from the printed times and its own list of names. It has to estimate the two mornings just
   outside those years, which are hours from any boundary.

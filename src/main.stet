@@ -42,9 +42,29 @@ fn next_year() -> Year {
   Year.of(year) else fail cli.invalid("lunar-days", "next year, {year}, isn't from 1600 to 2399 AD")
 }
 
+// Whether the text has the whole table for this month.
+spec fn has_table(text: [u8], year: Int, month: Int) -> Bool {
+  any tables.month_table(asked) returned drafted {
+    asked.year == year and asked.month == month and text.contains(drafted)
+  }
+}
+
 fn print_tables(year: Year, only: Month?) {
-  months = YearMonth { year, month: only else 1 }.through(YearMonth { year, month: only else 12 })
-  io.write_stdout(months.map(tables.month_table).join("\n"))
+  claim if succeeds {
+    io.printed() is some(out)
+      and every month in (only else 1)..=(only else 12) { has_table(out, year, month) }
+  }
+
+  first = only else 1
+  var text = ""
+  for month in first..(only else 12) + 1 {
+    invariant every earlier in first..month { has_table(text.bytes, year, earlier) }
+
+    if month > first { text.add("\n") }
+    text.add(tables.month_table(YearMonth { year, month }))
+  }
+
+  io.write_stdout(text)
 }
 
 // Returns the exit code, which is 1 if the methods differ anywhere but at a close call.
