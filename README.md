@@ -82,8 +82,9 @@ only tested.
   800 years. So is the solver's finding every boundary.
 - **The astronomy is only tested,** against other formulas and a few known eclipses, festivals and
   sunrises. Those values were written from memory, and no official calendar was at hand. Every new
-  and full moon in the 800 years is within five minutes of a separate series, which shares the
-  module's estimate of the earth's spin.
+  and full moon in the 800 years is within five minutes of a separate series, and all thirty
+  boundaries, in months drawn at random, are within three and a half of the series that the module
+  shortens. Both share the module's estimate of the earth's spin, so nothing tests that.
 - **The C module's answers are checked as they arrive.** An impossible angle, sunrise or tithi, or a
   crash, stops the program before it prints anything. test/faulty_module.py builds the program around
   a faulty module to try each of those. An answer that's wrong but possible isn't caught this way.

@@ -16,7 +16,7 @@
 #define STEPS_PER_DAY 144.0   /* the reckoning advances ten minutes at a time */
 
 /* The largest periodic terms of the moon's longitude. Each is `degrees` times the sine of a sum of
- * multiples of four angles. Those that are left out are under 0.003 degrees each.
+ * multiples of four angles. Those that are left out are under 0.004 degrees each.
  */
 static const struct term {
   int elongation, sun_anomaly, moon_anomaly, from_node;
