@@ -3,10 +3,16 @@
 ## Open questions
 - **Are the months Gregorian or Bikram Sambat?** The spec doesn't say. They're Gregorian, and every
   heading says AD, because the lengths of Bikram Sambat months are announced officially and the spec
-  gives none. A Bikram Sambat year needs the tables of two AD years, from April to April.
+  gives none. A Bikram Sambat year needs the tables of two AD years, from April to April. Someone who
+  asks for `table 2084`, meaning Bikram Sambat, gets 2084 AD, and only the headings say so.
 - **Which astronomy does the official calendar follow?** The drafts approximate the sun and moon as
   they're observed. A calendar that's reckoned by the Surya Siddhanta can put a boundary hours away
   from that, and the margin of doubt doesn't cover such a gap.
+- **Should the program doubt the C module's possible answers?** It doesn't. If an edit to the module
+  put its moon a degree out, the tables would be two hours out with no warning, and only the tests
+  would notice. The alternative is a second astronomy in Stet, to check each run against.
+- **Should a C module that hangs or crashes get a time limit and a plain message?** The spec doesn't
+  say, and the shop's module does neither. Today a hang waits forever, and a crash prints a stack trace.
 
 ## Rules that must always hold
 1. Every date gets the tithi that's in effect at its sunrise.

@@ -21,8 +21,8 @@ UTC+5:45 in every century. A date in a table looks like this:
 
 `compare` counts each method's skipped and doubled days by century, and then lists every difference.
 It exits with 1 if there's one that no close call explains. Either command exits with 2 for a wrong
-command line, with 3 if output was lost or a boundary couldn't be found, and with 101 if the C module
-crashes or gives an impossible answer.
+command line or a missing tmp/main.foreign, with 3 if output was lost or a boundary couldn't be found,
+and with 101 and a stack trace if the C module crashes or gives an impossible answer.
 
 ## The two methods
 - **The shop's C module,** legacy/panchanga.c, has short formulas for the sun, the moon and sunrise
@@ -56,10 +56,10 @@ only tested.
 - The differences are just the dates on which the methods differ about the date's tithi, the next
   date's, or whether it repeats the one before. That takes in every skip or doubling that either
   method would note under a date and the other wouldn't, even on the first date.
-- A difference is unexplained unless each tithi that differs is the one just across a close call's
-  boundary. The report says that the methods agree, and `compare` returns 0, if none is unexplained.
-  Otherwise it says that they disagree, and returns 1. So after a 0, both methods gave the same tithi
-  to every date that isn't a close call.
+- A difference is unexplained unless each old tithi that causes it is the one just across a close
+  call's boundary. The report says that the methods agree, and `compare` returns 0, if none is
+  unexplained. Otherwise it says that they disagree, and returns 1. So after a 0, both methods gave the
+  same tithi to every date that isn't a close call.
 - Each century's counts of dates, close calls, skips and doublings are right.
 
 **The text**
@@ -73,18 +73,22 @@ only tested.
 
 ## What's only tested or checked
 - **The rest of what a row, a note or a difference says is only tested.** That includes how names, dates
-  and times are spelled, which label each has, and that there's no needless mark or note. So are the printed table of totals, reading the command line,
-  that no other month is printed, the other exit codes, and that the comparison's 0 or 1 reaches the shell.
+  and times are spelled, which label each has, and that there's no needless mark or note. So are the
+  printed table of totals, reading the command line, the months' order and that no other is printed,
+  the other exit codes, and that the comparison's 0 or 1 reaches the shell.
   test/audit.py reads all 800 years of tables, and works out every mark, note, difference and total
   again from the printed times and its own list of names. It has to estimate the two mornings just
   outside those years, which are hours from any boundary.
 - **That the methods agree except at close calls** is checked on every comparison, and tested for all
   800 years. So is the solver's finding every boundary.
-- **The astronomy is only tested,** against other formulas and a few known eclipses, festivals and
-  sunrises. Those values were written from memory, and no official calendar was at hand. Every new
-  and full moon in the 800 years is within five minutes of a separate series, and all thirty
-  boundaries, in months drawn at random, are within three and a half of the series that the module
-  shortens. Both share the module's estimate of the earth's spin, so nothing tests that.
+- **The astronomy is only tested,** along with src/shop.c's conversion of its units, against other
+  formulas and a few known eclipses, festivals and sunrises. Those formulas and values were written
+  from memory, and no official calendar was at hand. Every new and full moon in the 800 years is
+  within five minutes of a separate series, and all thirty boundaries, in months drawn at random, are
+  within three and a half of the series that the module shortens. Both share the module's estimate of
+  the earth's spin, so nothing tests that.
 - **The C module's answers are checked as they arrive.** An impossible angle, sunrise or tithi, or a
   crash, stops the program before it prints anything. test/faulty_module.py builds the program around
-  a faulty module to try each of those. An answer that's wrong but possible isn't caught this way.
+  a faulty module to try each of those. An answer that's wrong but possible isn't caught this way,
+  and `compare` may miss it too, since both methods use the same astronomy. If the module never
+  answers, the program waits for it.
