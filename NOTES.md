@@ -1,18 +1,7 @@
 # Notes
 
 ## Open questions
-- **Are the months Gregorian or Bikram Sambat?** The spec doesn't say. They're Gregorian, and every
-  heading says AD, because the lengths of Bikram Sambat months are announced officially and the spec
-  gives none. A Bikram Sambat year needs the tables of two AD years, from April to April. Someone who
-  asks for `table 2084`, meaning Bikram Sambat, gets 2084 AD, and only the headings say so.
-- **Which astronomy does the official calendar follow?** The drafts approximate the sun and moon as
-  they're observed. A calendar that's reckoned by the Surya Siddhanta can put a boundary hours away
-  from that, and the margin of doubt doesn't cover such a gap.
-- **Should the program doubt the C module's possible answers?** It doesn't. If an edit to the module
-  put its moon a degree out, the tables would be two hours out with no warning, and only the tests
-  would notice. The alternative is a second astronomy in Stet, to check each run against.
-- **Should a C module that hangs or crashes get a time limit and a plain message?** The spec doesn't
-  say, and the shop's module does neither. Today a hang waits forever, and a crash prints a stack trace.
+None.
 
 ## Rules that must always hold
 1. Every date gets the tithi that's in effect at its sunrise.
@@ -24,6 +13,12 @@
 5. The old and new methods agree except at those close calls, and no difference goes unreported.
 6. Every table says that it's a draft, to be checked against the official calendar.
 7. An impossible answer from the C module, or a crash, stops the program before it prints anything.
+8. In `almanac`, every date of the year appears once, in order, with just the tithi, times, mark and
+   notes that `table` gives it.
+9. Every extra or lost month is pointed out, and follows from the new moon and sankranti times that
+   are printed beside it.
+10. A lunar month's name that rests on a sankranti within 18 hours of a new moon is always marked in
+    its table.
 
 ## Other rules
 - A tithi that begins in the very second of sunrise is the date's tithi. One that ends then is not.
@@ -37,3 +32,18 @@
 - The totals count a skip or a doubling once, in the century of its first sunrise.
 - An answer from the C module is impossible if it's an angle outside 0 to 360 degrees, a sunrise outside
   04:00:00 to 08:00:00, a tithi outside 1 to 30, or not a number. An angle of exactly 360 counts as 0.
+- The ayanamsa is 23.857 degrees as 2000 AD begins in Nepal, and grows evenly by 0.01397 every 365.25
+  days. It's taken, unrounded, off the C module's sun, which is read to a millionth of a degree.
+- A sankranti is the first second at which the rest has reached a multiple of 30 degrees. Baisakh's is
+  at 0, in AD year YEAR − 57.
+- A new moon is the second at which Shukla 1 begins. A sankranti in that very second counts as before it.
+- A date that's Shukla at sunrise takes the name of the sun's month at the new moon that begins its
+  lunation, and a Krishna date at the one that ends it. The official lengths never affect these names.
+- A lunation with no sankranti is an extra month, and both its halves are "Adhik". One with two loses
+  the month that the first of them begins.
+- An almanac table ends with the extra and lost months among the lunations that hold any of its sunrises.
+  Then each new moon that begins or ends one of those lunations gets one CHECK line if a sankranti is
+  within 18 hours of it, inclusive. Both lists are in order of time.
+- `almanac` refuses a year in which any month's first date, or next year's 1 Baisakh, is more than two
+  days from its sankranti's date, even with `--month`. It names the first such month, with both dates.
+- `--lengths` is twelve numbers from 29 to 32, with commas and nothing else between them.
