@@ -2,9 +2,9 @@
 
 import ./clock { Time }
 import ./shop { Angle, Longitudes, Shop, degree }
+import ./solver { circle }
 import ./tithi { Tithi }
 
-const circle = 360 * degree
 const tithi_angle = 12 * degree
 
 // A real tithi lasts from about 20 to 27 hours, so its end is looked for between these.
@@ -40,36 +40,13 @@ fn moon_lead(at: Time) -> Angle {
   (sky.moon - sky.sun).floor_mod(circle)
 }
 
-// How far the moon is past the start of a tithi. It's negative if the moon is short of it.
-fn past_start(target: Tithi, at: Time) -> Int {
-  past = (moon_lead(at) - (target - 1) * tithi_angle).floor_mod(circle)
-  if past < circle / 2 { past } else { past - circle }
-}
-
-// Finds the first second of a tithi that begins after `from`, and no later than `to`. It uses false
-// position, which takes only a few tries because the moon's pace changes so slowly.
+// Finds the first second of a tithi that begins after `from`, and no later than `to`.
 fn solve_start(target: Tithi, from: Time, to: Time) -> Time {
   require from < to
   claim if succeeds { from < result <= to and is_boundary(result, target - 1) }
 
-  var early = from, short_by = -past_start(target, from)
-  var late = to, past_by = past_start(target, to)
-  if short_by <= 0 or past_by < 0 { fail NoBoundary { after: from } }
-
-  while late - early > 1 {
-    estimate = early + ((late - early) * short_by).ceil_div(short_by + past_by)
-    guess = min(estimate, late - 1)  // A guess at `late` itself would make no progress.
-    past = past_start(target, guess)
-    if past < 0 {
-      early = guess
-      short_by = -past
-    } else {
-      late = guess
-      past_by = past
-    }
-  }
-
-  late
+  solver.first_second((target - 1) * tithi_angle, from, to, at => moon_lead(at))
+    else fail NoBoundary { after: from }
 }
 
 fn span_from(current: Tithi, begins: Time) -> Span {
