@@ -16,6 +16,14 @@ pub fn plain_tithi(at: Time) -> Int {
   ((sky.moon + 360_000_000 - sky.sun) % 360_000_000) / 12_000_000 + 1
 }
 
+// The sun's month, with no sankrantis to solve for. Angles are multiplied by the seconds in 365.25
+// days, so that nothing is rounded.
+pub fn plain_sun_month(at: Time) -> Int {
+  since_2000 = at - utc("1999-12-31T18:15:00")
+  rest = (Shop.longitudes(at).sun - 23_857_000) * 31_557_600 - 13_970 * since_2000
+  rest.floor_div(30_000_000 * 31_557_600).floor_mod(12) + 1
+}
+
 // A sky whose sun rises at six every day, and whose moon gains `pace` on it in each second.
 pub data SteadySky { pace: Int, new_moon: Time = 0 }
 
