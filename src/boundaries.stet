@@ -89,3 +89,23 @@ pub fn spans_over(from: Time, to: Time) -> List<Span> {
 
   spans
 }
+
+// A real lunation lasts from about 29.3 to 29.8 days, so its end is looked for between these.
+pub const shortest_lunation = 28 * clock.day
+pub const longest_lunation = 31 * clock.day
+
+// The moon's mean gain on the sun in a second. Going by that puts a new moon under two days out.
+const mean_pace = 141
+
+// Lists the new moons from the last one by `from` to the first one after `to`.
+pub fn new_moons_over(from: Time, to: Time) -> List<Time> {
+  estimate = from - moon_lead(from) / mean_pace
+  var latest = solve_start(1, estimate - 3 * clock.day, min(estimate + 3 * clock.day, from))
+  var moons: List<Time> = [latest]
+  while latest <= to {
+    latest = solve_start(1, latest + shortest_lunation, latest + longest_lunation)
+    moons.push(latest)
+  }
+
+  moons
+}

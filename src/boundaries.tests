@@ -49,6 +49,21 @@ test "a moon that stops, runs backward, crawls or races is refused" {
   }
 }
 
+test "the new moons are the seconds at which Shukla 1 begins" (from: Covered) {
+  moons = new_moons_over(from, from + 100 * clock.day)
+  spans = spans_over(moons[0], moons[moons.size - 1])
+  expect moons == spans.filter(span => span.tithi == 1).map(span => span.begins)
+  expect moons[0] <= from < moons[1]
+  expect moons[moons.size - 2] <= from + 100 * clock.day < moons[moons.size - 1]
+}
+
+test "a search that starts right on a new moon finds the same times" (near: Covered) {
+  moons = new_moons_over(near, near)
+  expect new_moons_over(moons[0], moons[1] - 1) == moons
+  expect new_moons_over(moons[1] - 1, moons[1] - 1) == moons
+  expect new_moons_over(moons[1], moons[1])[0] == moons[1]
+}
+
 // How many seconds clocks lag uniform time. The textbook's series share this with the C module.
 fn clock_lag(centuries: F64) -> F64 { -20.0 + 32.0 * (centuries + 1.8) * (centuries + 1.8) }
 

@@ -35,3 +35,21 @@ pub SteadySky is Shop {
   fn sunrise(self, _day: DayNumber) -> SunriseTime { 6 * clock.hour }
   fn old_tithis(self, _first: DayNumber, _count: Size) -> List<Tithi> { panic("not needed") }
 }
+
+// A sky with Baisakh's sankranti and a new moon at chosen times. Each of the sun's months lasts
+// `month` seconds, and each lunation 29 and a half days.
+pub data TurningSky { month: Int, sankranti: Time, new_moon: Time = 0 }
+
+pub const lunation = 29 * clock.day + 12 * clock.hour
+
+pub TurningSky is Shop {
+  fn longitudes(self, at: Time) -> Longitudes {
+    ayanamsa = 23_857_000 + (13_970 * (at - 946_684_800)).ceil_div(31_557_600)
+    sun = ayanamsa + ((at - @sankranti) * 30_000_000).floor_div(@month)
+    moon = sun + ((at - @new_moon) * 360_000_000).floor_div(lunation)
+    Longitudes { sun: sun.floor_mod(360_000_000), moon: moon.floor_mod(360_000_000) }
+  }
+
+  fn sunrise(self, _day: DayNumber) -> SunriseTime { 6 * clock.hour }
+  fn old_tithis(self, _first: DayNumber, _count: Size) -> List<Tithi> { panic("not needed") }
+}

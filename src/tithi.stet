@@ -12,6 +12,10 @@ pub fn previous(tithi: Tithi) -> Tithi {
 expect next(1) == 2 and next(30) == 1
 expect previous(2) == 1 and previous(1) == 30
 
+pub fn is_shukla(tithi: Tithi) -> Bool { tithi <= 15 }
+
+expect is_shukla(1) and is_shukla(15) and not is_shukla(16) and not is_shukla(30)
+
 const day_names: [Str; 14] = [
   "Pratipada", "Dwitiya", "Tritiya", "Chaturthi", "Panchami", "Shashthi", "Saptami",
   "Ashtami", "Navami", "Dashami", "Ekadashi", "Dwadashi", "Trayodashi", "Chaturdashi",
