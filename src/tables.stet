@@ -43,15 +43,24 @@ fn heading(month: YearMonth) -> Text {
   """
     Lunar days for {time.month_names[month.month - 1]} {month.year} AD
     {preamble()}
-    {columns("Date", "Sunrise", "Tithi at sunrise", "Begins", "Ends")}
+    {column_titles()}
 
     """
 }
 
+pub fn column_titles() -> Text {
+  columns("Date", "Sunrise", "Tithi at sunrise", "Begins", "Ends")
+}
+
+const date_width = 12
+const sunrise_width = 10
+pub const before_tithi = date_width + sunrise_width
+
 fn columns(date: Str, sunrise: Str, name: Str, begins: Str, ends: Str) -> Text {
   claim result.contains(sunrise) and result.contains(name) and result.contains(begins)
 
-  "{date.pad_end(12)}{sunrise.pad_end(10)}{name.pad_end(24)}{begins.pad_end(17)}{ends}"
+  "{date.pad_end(date_width)}{sunrise.pad_end(sunrise_width)}"
+    + "{name.pad_end(24)}{begins.pad_end(17)}{ends}"
 }
 
 // A date's row, and the notes below it.
@@ -136,7 +145,7 @@ fn skipped_note(span: Span, before: Morning, after: Morning) -> Text {
 }
 
 // A note repeats all four of its times, since one of its sunrises may be in another month's table.
-fn evidence(events: [(Str, Time)]) -> Text {
+pub fn evidence(events: [(Str, Time)]) -> Text {
   "    {events.map(((event, at)) => "{event} {day_and_time_text(at)}").join(", ")}\n"
 }
 

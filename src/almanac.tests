@@ -1,0 +1,71 @@
+import ./helpers { TurningSky }
+import ./shop { Shop }
+
+// Thirty dates from 1 January 1970, which is when a TurningSky has a new moon.
+const january = OfficialMonth { year: 2026, month: 9, first: 0, last: 29, sankranti: 0 }
+
+// What follows the last entry.
+fn ending(table_text: Str) -> Text {
+  lines = table_text.lines()
+  from =
+    lines.find_where(line => ["Extra", "Lost", "CHECK the"].any(word => line.starts_with(word)))
+  lines[(from else lines.size)..].join("\n")
+}
+
+test "a table has its heading, and each date its number and lunar month" {
+  with Shop = TurningSky { month: 31 * clock.day, sankranti: 10 * clock.day } {
+    text = month_table(january)
+    expect ending(text) == "" and text.starts_with("""
+      Lunar days for Poush 2026 BS (01 Jan 1970 to 30 Jan 1970 AD)
+      DRAFT: check against the official calendar before printing.
+      Sunrise is at Kathmandu, and times are Nepal Time (UTC+5:45).
+      CHECK marks a date with a boundary within 15 minutes of its sunrise.
+      Sankranti: 01 Jan 00:00:00
+
+      BS  Date        Sunrise   Lunar month    Tithi at sunrise        Begins           Ends
+       1  Thu 01 Jan  06:00:00  Chaitra        Shukla 1 Pratipada      01 Jan 00:00:00  01 Jan 23:36:00
+
+      """)
+
+    expect text.contains("\n16  Fri 16 Jan  06:00:00  Baisakh        Krishna 1 Pratipada ")
+  }
+}
+
+test "an extra month is shown between its two sankrantis, and both its new moons are checked" {
+  with Shop = TurningSky { month: 31 * clock.day, sankranti: -18 * clock.hour } {
+    expect ending(month_table(january)) == """
+      Extra month: no sankranti falls in Adhik Baisakh.
+          sankranti 31 Dec 06:00:00, new moon 01 Jan 00:00:00, new moon 30 Jan 12:00:00, sankranti 31 Jan 06:00:00
+      CHECK the lunar months: new moon 01 Jan 00:00:00, sankranti 31 Dec 06:00:00
+      CHECK the lunar months: new moon 30 Jan 12:00:00, sankranti 31 Jan 06:00:00
+      """
+  }
+}
+
+test "a lost month is shown between its two new moons, and a shared new moon is checked once" {
+  with Shop = TurningSky { month: 29 * clock.day + 6 * clock.hour, sankranti: clock.hour } {
+    expect ending(month_table(OfficialMonth { ..january, last: 30 })) == """
+      Lost month: no new moon falls in the sun's Baisakh.
+          new moon 01 Jan 00:00:00, sankranti 01 Jan 01:00:00, sankranti 30 Jan 07:00:00, new moon 30 Jan 12:00:00
+      CHECK the lunar months: new moon 01 Jan 00:00:00, sankranti 01 Jan 01:00:00
+      CHECK the lunar months: new moon 30 Jan 12:00:00, sankranti 30 Jan 07:00:00
+      CHECK the lunar months: new moon 01 Mar 00:00:00, sankranti 28 Feb 13:00:00
+      """
+  }
+}
+
+// The extra month is the lunation that ends at the new moon, or else the one that begins there.
+test "a lunation is noted only if it holds one of the table's sunrises" {
+  (date, after_sunrise, sankranti_offset, is_noted) =
+    each((0, 0, 1, false), (0, 1, 1, true), (29, 0, -1, true), (29, 1, -1, false))
+
+  new_moon = date * clock.day + 6 * clock.hour + after_sunrise
+  with Shop = TurningSky {
+    month: 31 * clock.day,
+    sankranti: new_moon + sankranti_offset,
+    new_moon,
+  } {
+    text = month_table(january)
+    expect text.contains("Extra month") == is_noted and text.contains("Adhik") == is_noted
+  }
+}
