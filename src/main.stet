@@ -1,9 +1,12 @@
 import cli
 import io
-import time { YearMonth }
+import time { Date, YearMonth }
+import ./almanac
 import ./boundaries { NoBoundary }
 import ./clock
+import ./official { Misplaced }
 import ./report { Report, agree_in_years }
+import ./sankrantis { NoSankranti }
 import ./shop { Shop }
 import ./tables
 
@@ -14,14 +17,23 @@ claim before Shop.sunrise(_) { io.write_stdout never called }
 claim before Shop.old_tithis(_, _) { io.write_stdout never called }
 claim never uses Stdout except [io.write_stdout, cli.read, cli.report]  // Those two print the help.
 
-// Drafts lunar day (tithi) tables for a Nepali almanac. Years and months are Gregorian (AD).
+// Drafts lunar day (tithi) tables for a Nepali almanac. For table and compare, years and months are
+// Gregorian (AD). For Bikram Sambat, use almanac.
 type Command =
-  // print the monthly tables for a year, by default the next one
+  // print an AD year's tables, by default next year's (for Bikram Sambat, use almanac)
   | table(year: Year?, TableOptions)
+  // print the tables for a Bikram Sambat year from 1657 to 2455, with its lunar months
+  | almanac(year: official.Year, AlmanacOptions)
   | compare(Years)  // compare the old method with the new, and list every difference
 
 data TableOptions {
   month: Month?,  // print only this month
+}
+
+data AlmanacOptions {
+  starts: Date,               // the official AD date of 1 Baisakh, such as 2025-04-14
+  lengths: official.Lengths,  // the twelve months' official lengths, with commas between them
+  month: Month?,              // print only this month, counting from Baisakh
 }
 
 data Years {
@@ -32,6 +44,10 @@ data Years {
 Command is cli.Cli
 Years is cli.Cli { from as "--from YEAR", to as "--to YEAR" }
 TableOptions is cli.Cli { month as "--month N" }
+
+AlmanacOptions is cli.Cli {
+  starts as "--starts DATE", lengths as "--lengths N,N,...", month as "--month N"
+}
 
 // The margin of doubt has only been tested against the C module's errors in these years.
 type Year = Int where 1600 <= it <= 2399, "must be from 1600 to 2399 AD"
@@ -67,6 +83,18 @@ fn print_tables(year: Year, only: Month?) {
   io.write_stdout(text)
 }
 
+fn print_almanac(year: official.Year, options: AlmanacOptions) {
+  months = official.months(year, options.starts, options.lengths)
+  first = options.month else 1
+  var text = ""
+  for month in first..(options.month else 12) + 1 {
+    if month > first { text.add("\n") }
+    text.add(almanac.month_table(months[month - 1]))
+  }
+
+  io.write_stdout(text)
+}
+
 // Returns the exit code, which is 1 if the methods differ anywhere but at a close call.
 fn print_comparison(years: Years) -> u8 {
   claim if succeeds {
@@ -92,6 +120,10 @@ fn run() -> u8 {
       print_tables(year else next_year(), options.month)
       0
     }
+    :almanac(year, options) => {
+      print_almanac(year, options)
+      0
+    }
     :compare(years) => print_comparison(years)
   }
 }
@@ -100,6 +132,11 @@ fn main() -> u8 {
   run() catch e {
     match e {
       cli.Error(usage) => cli.report(usage)
+      Misplaced(wrong) => io.report(2, "lunar-days: {wrong}. Check YEAR, --starts and --lengths")
+      NoSankranti(lost) => io.report(
+        3,
+        "lunar-days: the C module's sun reaches no sankranti near {clock.date(lost.after)}",
+      )
       NoBoundary(lost) => io.report(
         3,
         "lunar-days: the C module's moon reaches no boundary near {clock.date(lost.after)}",

@@ -70,3 +70,100 @@ test "years that are backward or aren't covered are refused" {
   Env.arguments = "compare {years}".words().map(word => "{word}")
   expect main() == 2 and output() == ""
 }
+
+fn run_almanac(line: Str) -> u8 {
+  Env.arguments = "almanac {line}".words().map(word => "{word}")
+  main()
+}
+
+fn has_logged(words: Str) -> Bool { Log.lines.any(line => line.contains(words)) }
+
+const starts = "--starts 2025-04-14"
+const lengths = "--lengths 31,31,32,31,31,31,30,29,30,29,30,30"
+
+const poush_2082: [u8] = embed "golden/poush-2082.txt"
+const jestha_2075: [u8] = embed "golden/jestha-2075.txt"    // An extra month
+const chaitra_2085: [u8] = embed "golden/chaitra-2085.txt"  // One that runs into the next year
+const mangsir_2020: [u8] = embed "golden/mangsir-2020.txt"  // A lost month
+const asar_2455: [u8] = embed "golden/asar-2455.txt"        // Two days after its sankranti
+
+test "an almanac month is laid out as the shop asked" {
+  (line, expected) = each(
+    (
+      "2082 --starts 2025-04-14 --lengths 31,31,32,31,31,31,30,29,30,29,30,30 --month 9",
+      poush_2082,
+    ),
+    (
+      "2075 --starts 2018-04-14 --lengths 31,31,32,31,31,31,30,29,30,29,30,30 --month 2",
+      jestha_2075,
+    ),
+    (
+      "2085 --starts 2028-04-14 --lengths 30,32,32,31,31,30,30,30,29,30,29,31 --month 12",
+      chaitra_2085,
+    ),
+    (
+      "2020 --starts 1963-04-14 --lengths 31,31,32,31,31,31,30,29,29,30,30,30 --month 8",
+      mangsir_2020,
+    ),
+    ("2455 --starts 2398-04-20 --lengths 31,32,31,32,31,30,30,30,29,29,30,31 --month 3", asar_2455),
+  )
+
+  expect run_almanac(line) == 0 and output() == expected.utf8_lossy()
+}
+
+test "an almanac year is its twelve months, with a blank line between them" {
+  var tables_alone = List<Text>()
+  for month in 1..=12 {
+    expect run_almanac("2082 {starts} {lengths} --month {month}") == 0
+    tables_alone.push(output())
+    Stdout.out.clear()
+  }
+
+  expect run_almanac("2082 {starts} {lengths}") == 0 and output() == tables_alone.join("\n")
+}
+
+test "a wrong almanac command line is refused, with what's wrong" {
+  (line, reason) = each(
+    ("{starts} {lengths}", "YEAR"),
+    ("1656 --starts 1599-04-08 {lengths}", "from 1657 to 2455"),
+    ("2456 --starts 2399-04-20 {lengths}", "from 1657 to 2455"),
+    ("2082 {lengths}", "--starts"),
+    ("2082 --starts 2025-04-31 {lengths}", "--starts"),
+    ("2082 {starts}", "--lengths"),
+    ("2082 {starts} --lengths 31,31,32,31,31,31,30,29,30,29,30", "twelve lengths"),
+    ("2082 {starts} {lengths} --month 0", "--month"),
+    ("2082 {starts} {lengths} --month 13", "--month"),
+  )
+
+  expect run_almanac(line) == 2 and output() == "" and has_logged(reason)
+}
+
+test "a misplaced month is named with both dates, even if it wouldn't be printed" {
+  (line, first, sankranti) = each(
+    ("2083 {starts} {lengths}", "1 Baisakh 2083 would be 2025-04-14", "2026-04-14"),
+    (
+      "2082 {starts} --lengths 31,31,32,31,32,32,31,29,30,29,30,30 --month 1",
+      "1 Kartik 2082 would be 2025-10-20",
+      "2025-10-17",
+    ),
+  )
+
+  expect run_almanac(line) == 2 and output() == ""
+  expect has_logged("{first}, more than two days from its sankranti on {sankranti}")
+}
+
+test "no almanac is printed if the C module's sun stands still"
+    with Shop = SteadySky { pace: 150 } {
+  expect run_almanac("2082 {starts} {lengths}") == 3 and output() == ""
+  expect has_logged("no sankranti")
+}
+
+test "the help points to almanac for Bikram Sambat" {
+  words: List<Str> = each(["--help"], ["table", "--help"])
+  help = cli.parse<Command>("lunar-days", words) catch e {
+    expect e.help.any(line => "{line}".contains("Bikram Sambat, use almanac"))
+    return
+  }
+
+  panic("not the help: {help}")
+}

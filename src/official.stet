@@ -39,6 +39,13 @@ pub data OfficialMonth {
 // A month would begin too far from its sankranti, so the date or a length must be wrong.
 pub data Misplaced { year: Int, month: Month, first: Date, sankranti: Date }
 
+pub Misplaced is Shown {
+  fn text(self) -> LogLine {
+    name = sankrantis.name(@month)
+    "1 {name} {@year} would be {@first}, more than two days from its sankranti on {@sankranti}"
+  }
+}
+
 fn is_near(first: DayNumber, sankranti: Time) -> Bool {
   (first - sankranti.floor_div(clock.day)).abs() <= 2
 }
