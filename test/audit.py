@@ -1,12 +1,14 @@
 #!/usr/bin/env python3
 # Reads the built program's output as an editor would, for every year that it covers, and works out
-# each tithi, note and difference again from nothing but the times that are printed.
+# each tithi, note, difference and lunar month again from nothing but the times that are printed.
 import os
 import re
 import subprocess
+from bisect import bisect_right
 from collections import Counter, defaultdict, namedtuple
+from concurrent.futures import ThreadPoolExecutor
 from datetime import date, datetime, timedelta
-from itertools import zip_longest
+from itertools import pairwise, zip_longest
 
 FIRST, LAST = 1600, 2399
 MARGIN = timedelta(minutes=15)
@@ -25,6 +27,14 @@ TITHIS = {name: tithi for tithi, name in NAMES.items()}
 NAME = r"(?:Shukla|Krishna) \d+ \w+"
 STAMP = r"\d\d \w{3} \d\d:\d\d:\d\d"
 ROW = re.compile(rf"(\w{{3}}) (\d\d \w{{3}})  (\S+)  ({NAME}) +({STAMP})  ({STAMP})(  CHECK)?")
+
+BS_YEARS = range(1657, 2456)
+BS_MONTHS = "Baisakh Jestha Asar Shrawan Bhadra Asoj Kartik Mangsir Poush Magh Falgun Chaitra".split()
+BS_COLUMNS = "BS  Date        Sunrise   Lunar month    Tithi at sunrise        Begins           Ends"
+BS_MARGIN = timedelta(hours=18)
+SIDEREAL_YEAR = timedelta(days=365.25636)
+# About when the sankrantis of 2082 BS fall, in days after 14 April 2025 began.
+SANKRANTIS_2082 = [0.1, 31.0, 62.3, 93.7, 125.1, 156.1, 186.6, 216.6, 246.2, 275.6, 305.2, 335.1]
 
 Row = namedtuple("Row", "sunrise tithi begins ends is_marked entry")
 
@@ -196,7 +206,93 @@ def audit_comparison(rows, report):
         assert printed == expected, (printed, expected)
 
 
-with start("compare", "--from", FIRST, "--to", LAST) as comparing:
+# This is within a few hours. Months are counted from Baisakh of year 0.
+def rough_sankranti(count):
+    year, month = divmod(count, 12)
+    return datetime(2025, 4, 14) + timedelta(SANKRANTIS_2082[month]) + (year - 2082) * SIDEREAL_YEAR
+
+
+# Makes up an official year, by turns a day early, on time and a day late.
+def first_dates(year):
+    return [rough_sankranti(12 * year + month).date() + timedelta(year % 3 - 1) for month in range(13)]
+
+
+def read_almanac(year):
+    firsts = first_dates(year)
+    lengths = ",".join(str((after - first).days) for first, after in pairwise(firsts))
+    return finish(start("almanac", year, "--starts", firsts[0], "--lengths", lengths))
+
+
+class Sky:
+    """The sankrantis in the almanacs' headings, and the new moons in the AD tables."""
+
+    def __init__(self, rows, almanacs):
+        self.moons = sorted({row.begins for row in rows if row.tithi == 1}
+                            | {row.ends for row in rows if row.tithi == 30})
+        stamps = [found for text in almanacs for found in re.findall(rf"\nSankranti: ({STAMP})", text)]
+        printed = [read_stamp(text, rough_sankranti(count))
+                   for count, text in enumerate(stamps, 12 * BS_YEARS[0])]
+        # No heading has the years just outside the covered ones, so theirs are estimated.
+        self.sankrantis = [*(at - SIDEREAL_YEAR for at in printed[:12]), *printed,
+                           *(at + SIDEREAL_YEAR for at in printed[-12:])]
+
+    def sankranti(self, year, month):
+        return self.sankrantis[12 * (year - BS_YEARS[0] + 1) + month]
+
+    def lunation(self, row):
+        at = bisect_right(self.moons, row.sunrise)
+        return self.moons[at - 1], self.moons[at]
+
+    def sun_month(self, moon):
+        return bisect_right(self.sankrantis, moon) - 1
+
+    def lunar_month(self, row):
+        first, last = map(self.sun_month, self.lunation(row))
+        return "Adhik " * (first == last) + BS_MONTHS[(first if row.tithi <= 15 else last) % 12]
+
+    def notes(self, rows):
+        lunations = sorted(set(map(self.lunation, rows)))
+        for lunation in lunations:
+            first, last = map(self.sun_month, lunation)
+            moons = [f"new moon {stamp(at)}" for at in lunation]
+            suns = [f"sankranti {stamp(at)}" for at in self.sankrantis[first:first + 3]]
+            assert last - first <= 2, lunation
+            if last == first:
+                yield f"Extra month: no sankranti falls in Adhik {BS_MONTHS[first % 12]}."
+                yield f"    {suns[0]}, {moons[0]}, {moons[1]}, {suns[1]}"
+            if last == first + 2:
+                yield f"Lost month: no new moon falls in the sun's {BS_MONTHS[(first + 1) % 12]}."
+                yield f"    {moons[0]}, {suns[1]}, {suns[2]}, {moons[1]}"
+        for moon in sorted({moon for lunation in lunations for moon in lunation}):
+            for at in self.sankrantis[self.sun_month(moon):][:2]:
+                if abs(at - moon) <= BS_MARGIN:
+                    yield f"CHECK the lunar months: new moon {stamp(moon)}, sankranti {stamp(at)}"
+
+
+def expected_almanac(year, rows, sky):
+    for month, (first, after) in enumerate(pairwise(first_dates(year))):
+        held = rows[(first - date(FIRST, 1, 1)).days:(after - date(FIRST, 1, 1)).days]
+        span = " to ".join(f"{stamp(row.sunrise)[:6]} {row.sunrise.year}" for row in (held[0], held[-1]))
+        yield f"Lunar days for {BS_MONTHS[month]} {year} BS ({span} AD)"
+        yield from [*PREAMBLE, f"Sankranti: {stamp(sky.sankranti(year, month))}", "", BS_COLUMNS]
+        for number, row in enumerate(held, 1):
+            weekday, day, time, rest = re.fullmatch(r"(\S+) (.{6})  (\S+)  (.*)", row.entry[0]).groups()
+            yield f"{number:2}  {weekday} {day}  {time}  {sky.lunar_month(row):15}{rest}"
+            yield from row.entry[1:]
+        yield from sky.notes(held)
+        yield ""
+
+
+def audit_almanacs(rows, almanacs):
+    sky = Sky(rows, almanacs)
+    for year, text in zip(BS_YEARS, almanacs, strict=True):
+        for printed, expected in zip_longest(text.split("\n"), expected_almanac(year, rows, sky)):
+            assert printed == expected, (year, printed, expected)
+
+
+with start("compare", "--from", FIRST, "--to", LAST) as comparing, ThreadPoolExecutor(1) as pool:
+    all_almanacs = pool.map(read_almanac, BS_YEARS)
     all_rows = [row for year in range(FIRST, LAST + 1) for row in read_year(year)]
     audit_tables(all_rows)
     audit_comparison(all_rows, finish(comparing))
+    audit_almanacs(all_rows, list(all_almanacs))

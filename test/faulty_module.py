@@ -12,6 +12,7 @@ PROJECT = Path(__file__).resolve().parent.parent
 MONTH = "table 2028 --month 2"
 YEAR = "table 2028"
 COMPARE = "compare --from 2028 --to 2028"
+ALMANAC = "almanac 2085 --starts 2028-04-14 --lengths 30,32,32,31,31,30,30,30,29,30,29,31"
 ALWAYS = date(1970, 1, 1)
 LATE = date(2028, 12, 20)  # By then, most of the year could have been printed.
 
@@ -53,7 +54,7 @@ def expect_stop(reason, *case):
 
 build()
 
-for command in MONTH, YEAR, COMPARE:
+for command in MONTH, YEAR, COMPARE, ALMANAC:
     _, real_output, _ = run(command, "nothing", "", program=os.environ["PROGRAM"])
     assert run(command, "nothing", "") == (0, real_output, ""), command
 
@@ -65,7 +66,7 @@ for angle in "=0", "=359.9999999", "=360":
 for answer, faults in IMPOSSIBLE.items():
     runs = [(COMPARE, ALWAYS), (COMPARE, LATE)]
     if answer != "tithi":  # The tables don't use the old reckoning.
-        runs += [(MONTH, ALWAYS), (YEAR, LATE)]
+        runs += [(MONTH, ALWAYS), (YEAR, LATE), (ALMANAC, ALWAYS), (ALMANAC, LATE)]
     for command, since in runs:
         for fault in faults:
             expect_stop(OUT_OF_RANGE, command, answer, fault, since)
