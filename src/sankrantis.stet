@@ -32,6 +32,22 @@ pub data SunMonth { month: Month, begins: Time, ends: Time }
 // The C module's sun didn't reach a sankranti at anything like the real sun's pace.
 pub data NoSankranti { after: Time }
 
+// Whether an angle has come to this many thirties of degrees, and hasn't yet gone half a circle
+// further.
+spec fn has_reached(angle: Int, thirties: Int) -> Bool {
+  (angle - thirties * 30_000_000).floor_mod(360_000_000) < 180_000_000
+}
+
+// Whether the C module has shown that the sun enters this month in this very second.
+pub spec fn is_sankranti(second: Int, month: Int) -> Bool {
+  (any sidereal_sun(at) returned angle { at == second - 1 and not has_reached(angle, month - 1) })
+    and (any sidereal_sun(at) returned angle { at == second and has_reached(angle, month - 1) })
+}
+
+pub spec fn is_solved(sun: SunMonth) -> Bool {
+  is_sankranti(sun.begins, sun.month) and is_sankranti(sun.ends, sun.month % 12 + 1)
+}
+
 const start_of_2000 = 10_957 * clock.day
 const julian_year = 365 * clock.day + 6 * clock.hour
 
@@ -41,26 +57,58 @@ fn ayanamsa(at: Time) -> Int {
   23_857_000 + (13_970 * (at - start_of_2000)).ceil_div(julian_year)
 }
 
-fn sidereal_sun(at: Time) -> Angle { (Shop.longitudes(at).sun - ayanamsa(at)).floor_mod(circle) }
+fn sidereal_sun(at: Time) -> Angle {
+  // Angles are multiplied by the seconds in 365.25 days, so that the ayanamsa is exact.
+  claim any Shop.longitudes(asked) returned sky {
+    rest = (sky.sun - 23_857_000) * 31_557_600 - 13_970 * (at - 946_684_800)
+    asked == at and result == rest.floor_div(31_557_600).floor_mod(360_000_000)
+  }
+
+  (Shop.longitudes(at).sun - ayanamsa(at)).floor_mod(circle)
+}
 
 // Finds the sankranti that begins a month after `from`, and no later than `to`.
 fn solve_start(month: Month, from: Time, to: Time) -> Time {
   require from < to
+  claim if succeeds { from < result <= to and is_sankranti(result, month) }
 
   solver.first_second((month - 1) * month_angle, from, to, at => sidereal_sun(at))
     else fail NoSankranti { after: from }
 }
 
 fn month_from(month: Month, begins: Time) -> SunMonth {
+  claim if succeeds {
+    result.month == month and result.begins == begins and is_sankranti(result.ends, month % 12 + 1)
+  }
+
   SunMonth { month, begins, ends: solve_start(next(month), begins + shortest, begins + longest) }
+}
+
+// Whether the months come in their order, each beginning as the one before it ends.
+pub spec fn is_unbroken(months: [SunMonth]) -> Bool {
+  every i in 1..months.size {
+    months[i].begins == months[i - 1].ends and months[i].month == months[i - 1].month % 12 + 1
+  }
 }
 
 // Lists the sun's months from the one that it's in at `from` to the one that it's in at `to`.
 pub fn months_over(from: Time, to: Time) -> List<SunMonth> {
+  claim if succeeds {
+    result.size > 0 and result[0].begins <= from and to < result[result.size - 1].ends
+  }
+
+  claim if succeeds { is_unbroken(result) }
+  claim if succeeds {
+    every sun in result { is_solved(sun) }
+  }
+
   first = sidereal_sun(from) / month_angle + 1
   var latest = month_from(first, solve_start(first, from - longest, from))
   var months: List<SunMonth> = [latest]
   while latest.ends <= to {
+    invariant is_unbroken(months) and months.last() == latest
+    invariant is_solved(latest) and every sun in months { is_solved(sun) }
+
     latest = month_from(next(latest.month), latest.ends)
     months.push(latest)
   }
@@ -70,9 +118,24 @@ pub fn months_over(from: Time, to: Time) -> List<SunMonth> {
 
 // Lists the twelve sankrantis from Baisakh's in an AD year, and then the next Baisakh's.
 pub fn from_baisakh(year: time.Year) -> List<Time> {
+  claim if succeeds {
+    result.size == 13 and every i, at in result { is_sankranti(at, i % 12 + 1) }
+  }
+
+  // They're the sankrantis of this year, and not of another.
+  claim if succeeds {
+    0 < result[0] - YearMonth { year, month: 4 }.first_day().day_number() * 86_400 <= 30 * 86_400
+      and every i in 1..13 { shortest <= result[i] - result[i - 1] <= longest }
+  }
+
   // Baisakh's drifts from 8 April in 1600 to 20 April in 2399.
   april = clock.midnight(YearMonth { year, month: 4 }.first_day().day_number())
   var found: List<Time> = [solve_start(1, april, april + 30 * clock.day)]
-  for month in 1..13 { found.push(month_from(month, found[month - 1]).ends) }
+  for month in 1..13 {
+    invariant found.size == month and every i, at in found { is_sankranti(at, i % 12 + 1) }
+
+    found.push(month_from(month, found[month - 1]).ends)
+  }
+
   found
 }
