@@ -46,7 +46,14 @@ pub Misplaced is Shown {
   }
 }
 
+// Whether a time is on this date, or on one of the two dates either side of it.
+spec fn is_within_two_days(number: Int, at: Int) -> Bool {
+  (number - 2) * 86_400 <= at < (number + 3) * 86_400
+}
+
 fn is_near(first: DayNumber, sankranti: Time) -> Bool {
+  claim result == is_within_two_days(first, sankranti)
+
   (first - sankranti.floor_div(clock.day)).abs() <= 2
 }
 
@@ -60,17 +67,55 @@ fn check_start(year: Int, month: Month, first: DayNumber, sankranti: Time) {
   }
 }
 
+// The date that comes after this many of the year's months.
+spec fn date_after(count: Int, starts: Date, lengths: Lengths) -> Int {
+  starts.day_number() + lengths.dates.first_items(max(0, min(count, 12))).sum()
+}
+
 // Lists a year's twelve months, given the date of 1 Baisakh.
 pub fn months(year: Year, starts: Date, lengths: Lengths) -> List<OfficialMonth> {
+  // The months have their given lengths, and no date is left out or in two of them.
+  claim if succeeds {
+    result.size == 12 and every i, listed in result {
+      listed.year == year
+        and listed.month == i + 1
+        and listed.first == date_after(i, starts, lengths)
+        and listed.last + 1 == date_after(i + 1, starts, lengths)
+    }
+  }
+
+  claim if succeeds {
+    any sankrantis.from_baisakh(ad) returned times {
+      ad == year - 57 and every i, listed in result { times.get(i) == listed.sankranti }
+    }
+  }
+
+  // Once its sankrantis are found, a year is refused just if one of the thirteen dates is
+  // misplaced.
+  claim every sankrantis.from_baisakh(_) returned times {
+    succeeds == every i, at in times { is_within_two_days(date_after(i, starts, lengths), at) }
+  }
+
   times = sankrantis.from_baisakh(year - 57)
-  var listed = List<OfficialMonth>(), first = starts.day_number()
+  var found = List<OfficialMonth>(), first = starts.day_number()
   for i, length in lengths.dates {
+    invariant found.size == i and first == date_after(i, starts, lengths)
+    invariant every j, listed in found {
+      listed.year == year
+        and listed.month == j + 1
+        and listed.first == date_after(j, starts, lengths)
+        and listed.last + 1 == date_after(j + 1, starts, lengths)
+        and listed.sankranti == times[j]
+    }
+
+    invariant every j in 0..i { is_within_two_days(date_after(j, starts, lengths), times[j]) }
+
     month = i + 1
     check_start(year, month, first, times[i])
-    listed.push(OfficialMonth { year, month, first, last: first + length - 1, sankranti: times[i] })
+    found.push(OfficialMonth { year, month, first, last: first + length - 1, sankranti: times[i] })
     first += length
   }
 
   check_start(year + 1, 1, first, times[12])  // Nothing else would notice a wrong Chaitra.
-  listed
+  found
 }
