@@ -26,7 +26,7 @@ spec fn has_gained(sky: Longitudes, twelves: Int) -> Bool {
 }
 
 // Whether the C module has shown that the moon completes that gain in this very second.
-spec fn is_boundary(second: Int, twelves: Int) -> Bool {
+pub spec fn is_boundary(second: Int, twelves: Int) -> Bool {
   (any Shop.longitudes(at) returned sky { at == second - 1 and not has_gained(sky, twelves) })
     and (any Shop.longitudes(at) returned sky { at == second and has_gained(sky, twelves) })
 }
@@ -97,13 +97,38 @@ pub const longest_lunation = 31 * clock.day
 // The moon's mean gain on the sun in a second. Going by that puts a new moon under two days out.
 const mean_pace = 141
 
+// Whether each comes a lunation after the one before, which leaves no room for another between
+// them.
+pub spec fn are_monthly(moons: [Time]) -> Bool {
+  every i in 1..moons.size {
+    shortest_lunation <= moons[i] - moons[i - 1] <= longest_lunation
+  }
+}
+
 // Lists the new moons from the last one by `from` to the first one after `to`.
 pub fn new_moons_over(from: Time, to: Time) -> List<Time> {
+  require from <= to
+  claim if succeeds {
+    result.size >= 2
+      and result[0] <= from < result[1]
+      and result[result.size - 2] <= to < result[result.size - 1]
+  }
+
+  claim if succeeds {
+    are_monthly(result) and every at in result { is_boundary(at, 0) }
+  }
+
   estimate = from - moon_lead(from) / mean_pace
   var latest = solve_start(1, estimate - 3 * clock.day, min(estimate + 3 * clock.day, from))
   var moons: List<Time> = [latest]
   while latest <= to {
+    invariant are_monthly(moons) and moons.last() == latest
+    invariant every at in moons { is_boundary(at, 0) }
+    invariant moons[0] <= from
+    invariant if moons.size > 1 { from < moons[1] and moons[moons.size - 2] <= to }
+
     latest = solve_start(1, latest + shortest_lunation, latest + longest_lunation)
+    if latest <= from { moons.clear() }  // An erratic moon can put the estimate a lunation early.
     moons.push(latest)
   }
 
