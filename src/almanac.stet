@@ -3,18 +3,46 @@
 import time { DayNumber }
 import ./clock { Time, day_and_time_text }
 import ./days { Day }
-import ./lunations { Lunation, NewMoon }
+import ./lunations { Lunation, NewMoon, are_consecutive }
 import ./official { OfficialMonth }
 import ./sankrantis { SunMonth }
 import ./tables
 
-pub fn month_table(month: OfficialMonth) -> Text {
+// Whether this is the table that was drafted for a month.
+spec fn is_table_of(month: OfficialMonth, text: Text) -> Bool {
+  any month_table(asked) returned drafted { asked == month and drafted == text }
+}
+
+pub fn month_tables(months: [OfficialMonth]) -> List<Text> {
+  claim if succeeds {
+    result.size == months.size and every i, text in result { is_table_of(months[i], text) }
+  }
+
+  months.map(month => month_table(month))
+}
+
+fn month_table(month: OfficialMonth) -> Text {
+  // The entries are for just the month's dates, and the notes for just the lunations of its
+  // sunrises.
+  claim if succeeds {
+    any days.reckon(first, last) returned dates {
+      first == month.first and last == month.last and any lunations.over(from, to) returned held {
+        dates.first()?.today.sunrise == from
+          and dates.last()?.today.sunrise == to
+          and result.bytes == heading(month).bytes + entries(dates, held).bytes + notes(held).bytes
+      }
+    }
+  }
+
   dates = days.reckon(month.first, month.last)
   held = lunations.over(dates[0].today.sunrise, dates[dates.size - 1].today.sunrise)
   heading(month) + entries(dates, held) + notes(held)
 }
 
 fn heading(month: OfficialMonth) -> Text {
+  claim result.contains("DRAFT: check against the official calendar")
+  claim result.contains(day_and_time_text(month.sankranti))
+
   title = "{sankrantis.name(month.month)} {month.year} BS"
   """
     Lunar days for {title} ({date_text(month.first)} to {date_text(month.last)} AD)
@@ -33,17 +61,37 @@ fn date_text(number: DayNumber) -> Text {
 
 // Adds the almanac's two columns to the first line of something that `table` prints.
 fn add_columns(text: Str, number: Str, lunar_month: Str) -> Text {
+  // Nothing that `table` says is lost or changed.
+  claim result.bytes
+    == "{number.pad_start(2)}  ".bytes
+      + text.bytes[..22]
+      + lunar_month.pad_end(15).bytes
+      + text.bytes[22..]
+
   "{number.pad_start(2)}  {text[..tables.before_tithi]}{lunar_month.pad_end(15)}"
     + text[tables.before_tithi..]
 }
 
 fn entries(dates: [Day], held: [Lunation]) -> Text {
+  // Each date has its entry, once and in order, and they're numbered from 1.
+  claim result.bytes == range_list(0, dates.size).flat_map(i => entry(i + 1, dates[i], held).bytes)
+
   var text = ""
-  for at, day in dates { text.add(entry(at + 1, day, held)) }
+  for at, day in dates {
+    invariant text.bytes == range_list(0, at).flat_map(i => entry(i + 1, dates[i], held).bytes)
+
+    text.add(entry(at + 1, day, held))
+  }
+
   text
 }
 
 fn entry(number: Int, day: Day, held: [Lunation]) -> Text {
+  claim any lunation in held {
+    lunation.opening.at <= day.today.sunrise < lunation.closing.at
+      and result == add_columns(tables.entry(day), "{number}", lunation.name(day.today.span.tithi))
+  }
+
   lunation = held.first_where(each => each.holds(day.today.sunrise))
     else panic("a sunrise is in none of its month's lunations")
   add_columns(tables.entry(day), "{number}", lunation.name(day.today.tithi()))
@@ -51,21 +99,62 @@ fn entry(number: Int, day: Day, held: [Lunation]) -> Text {
 
 // The notes at the end of a table, on the lunations that hold its sunrises.
 fn notes(held: [Lunation]) -> Text {
+  claim result.bytes
+    == held.flat_map(each => month_note(each).bytes)
+      + check_note(held[0].opening).bytes
+      + held.flat_map(each => check_note(each.closing).bytes)
+
+  // A name rests on both of its lunation's new moons, so neither goes unchecked.
+  claim if are_consecutive(held) {
+    every lunation in held {
+      result.contains(check_note(lunation.opening))
+        and result.contains(check_note(lunation.closing))
+    }
+  }
+
   var text = ""
-  for lunation in held { text.add(month_note(lunation)) }
+  for at, lunation in held {
+    invariant text.bytes == held[..at].flat_map(each => month_note(each).bytes)
+
+    text.add(month_note(lunation))
+  }
 
   // Each later lunation opens with the new moon that closed the one before.
   text.add(check_note(held[0].opening))
-  for lunation in held { text.add(check_note(lunation.closing)) }
+  spec before = text.bytes
+  for at, lunation in held {
+    invariant text.bytes == before + held[..at].flat_map(each => check_note(each.closing).bytes)
+    invariant text.contains(check_note(held[0].opening))
+    invariant every i in 0..at { text.contains(check_note(held[i].closing)) }
+
+    text.add(check_note(lunation.closing))
+  }
+
   text
 }
 
 fn month_note(lunation: Lunation) -> Text {
+  // There's a note just when the months' names don't advance by one.
+  claim result.is_empty() == (lunation.closing.sun.month == lunation.opening.sun.month % 12 + 1)
+  claim if lunation.is_extra() { result == extra_note(lunation) }
+  claim if lunation.lost() is some(lost) { result == lost_note(lost, lunation) }
+
   if lunation.is_extra() { return extra_note(lunation) }
   if lunation.lost() is some(lost) { lost_note(lost, lunation) } else { "" }
 }
 
 fn extra_note(lunation: Lunation) -> Text {
+  proved require lunation.is_extra()
+  claim result.starts_with("Extra month: ") and result.contains(lunation.name(1))
+  claim every at in [
+    lunation.opening.sun.begins,
+    lunation.opening.at,
+    lunation.closing.at,
+    lunation.opening.sun.ends,
+  ] {
+    result.contains(day_and_time_text(at))
+  }
+
   sun = lunation.opening.sun
   "Extra month: no sankranti falls in {lunation.name(1)}.\n" + tables.evidence([
     ("sankranti", sun.begins),
@@ -76,7 +165,15 @@ fn extra_note(lunation: Lunation) -> Text {
 }
 
 fn lost_note(lost: SunMonth, lunation: Lunation) -> Text {
-  "Lost month: no new moon falls in the sun's {sankrantis.name(lost.month)}.\n" + tables.evidence([
+  proved require lunation.opening.at < lost.begins < lost.ends <= lunation.closing.at
+  claim result.starts_with("Lost month: ") and result.contains(sankrantis.name(lost.month))
+  claim every at in [lunation.opening.at, lost.begins, lost.ends, lunation.closing.at] {
+    result.contains(day_and_time_text(at))
+  }
+
+  statement = "Lost month: no new moon falls in the sun's {sankrantis.name(lost.month)}.\n"
+  prove statement.contains(sankrantis.name(lost.month))
+  statement + tables.evidence([
     ("new moon", lunation.opening.at),
     ("sankranti", lost.begins),
     ("sankranti", lost.ends),
@@ -85,6 +182,14 @@ fn lost_note(lost: SunMonth, lunation: Lunation) -> Text {
 }
 
 fn check_note(moon: NewMoon) -> Text {
+  claim if moon.close_sankranti() is some(near) {
+    result.starts_with("CHECK the lunar months: ")
+      and result.contains(day_and_time_text(moon.at))
+      and result.contains(day_and_time_text(near))
+  } else {
+    result.is_empty()
+  }
+
   sankranti = moon.close_sankranti() else return ""
   "CHECK the lunar months: new moon {day_and_time_text(moon.at)}, "
     + "sankranti {day_and_time_text(sankranti)}\n"

@@ -84,15 +84,23 @@ fn print_tables(year: Year, only: Month?) {
 }
 
 fn print_almanac(year: official.Year, options: AlmanacOptions) {
-  months = official.months(year, options.starts, options.lengths)
-  first = options.month else 1
-  var text = ""
-  for month in first..(options.month else 12) + 1 {
-    if month > first { text.add("\n") }
-    text.add(almanac.month_table(months[month - 1]))
+  // It prints the tables of just the months that were asked for, once and in order.
+  claim if succeeds {
+    any official.months(asked, starts, lengths) returned all_months {
+      asked == year
+        and starts == options.starts
+        and lengths == options.lengths
+        and all_months.size == 12
+        and any almanac.month_tables(chosen) returned drafted {
+          chosen == all_months[(options.month else 1) - 1..(options.month else 12)]
+            and io.printed() == drafted.join("\n").bytes
+        }
+    }
   }
 
-  io.write_stdout(text)
+  months = official.months(year, options.starts, options.lengths)
+  wanted = months[(options.month else 1) - 1..(options.month else 12)]
+  io.write_stdout(almanac.month_tables(wanted).join("\n"))
 }
 
 // Returns the exit code, which is 1 if the methods differ anywhere but at a close call.
