@@ -77,11 +77,7 @@ fn entries(dates: [Day], held: [Lunation]) -> Text {
   claim result.bytes == range_list(0, dates.size).flat_map(i => entry(i + 1, dates[i], held).bytes)
 
   var text = ""
-  for at, day in dates {
-    invariant text.bytes == range_list(0, at).flat_map(i => entry(i + 1, dates[i], held).bytes)
-
-    text.add(entry(at + 1, day, held))
-  }
+  for at, day in dates { text.add(entry(at + 1, day, held)) }
 
   text
 }

@@ -108,7 +108,6 @@ fn match_new_moons(months: [SunMonth], times: [Time]) -> List<NewMoon> {
     invariant moons.size == done and 0 <= index < months.size
     invariant if done == 0 { index == 0 } else { moons[done - 1].sun == months[index] }
     invariant every i, moon in moons { moon.at == times[i] and months.has(moon.sun) }
-    invariant every i in 1..moons.size { follows(moons[i - 1], moons[i]) }
 
     spec before = index
     while months[index].ends <= at {

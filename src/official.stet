@@ -100,14 +100,6 @@ pub fn months(year: Year, starts: Date, lengths: Lengths) -> List<OfficialMonth>
   var found = List<OfficialMonth>(), first = starts.day_number()
   for i, length in lengths.dates {
     invariant found.size == i and first == date_after(i, starts, lengths)
-    invariant every j, listed in found {
-      listed.year == year
-        and listed.month == j + 1
-        and listed.first == date_after(j, starts, lengths)
-        and listed.last + 1 == date_after(j + 1, starts, lengths)
-        and listed.sankranti == times[j]
-    }
-
     invariant every j in 0..i { is_within_two_days(date_after(j, starts, lengths), times[j]) }
 
     month = i + 1

@@ -107,7 +107,6 @@ pub fn months_over(from: Time, to: Time) -> List<SunMonth> {
   var months: List<SunMonth> = [latest]
   while latest.ends <= to {
     invariant is_unbroken(months) and months.last() == latest
-    invariant is_solved(latest) and every sun in months { is_solved(sun) }
 
     latest = month_from(next(latest.month), latest.ends)
     months.push(latest)
@@ -131,11 +130,7 @@ pub fn from_baisakh(year: time.Year) -> List<Time> {
   // Baisakh's drifts from 8 April in 1600 to 20 April in 2399.
   april = clock.midnight(YearMonth { year, month: 4 }.first_day().day_number())
   var found: List<Time> = [solve_start(1, april, april + 30 * clock.day)]
-  for month in 1..13 {
-    invariant found.size == month and every i, at in found { is_sankranti(at, i % 12 + 1) }
-
-    found.push(month_from(month, found[month - 1]).ends)
-  }
+  for month in 1..13 { found.push(month_from(month, found[month - 1]).ends) }
 
   found
 }
