@@ -1,4 +1,4 @@
-import ./helpers { SteadySky, date, plain_tithi, utc }
+import ./helpers { SteadySky, TurningSky, date, lunation, plain_tithi, utc }
 
 // 1600 to 2399.
 type Covered = Int where -135_140 * 86_400 <= it < 157_054 * 86_400
@@ -62,6 +62,13 @@ test "a search that starts right on a new moon finds the same times" (near: Cove
   expect new_moons_over(moons[0], moons[1] - 1) == moons
   expect new_moons_over(moons[1] - 1, moons[1] - 1) == moons
   expect new_moons_over(moons[1], moons[1])[0] == moons[1]
+}
+
+test "an estimate that's a lunation early adds no new moon" {
+  with Shop = TurningSky { month: 30 * clock.day, sankranti: 0 } {
+    Shop.longitudes.answer_next(Longitudes { sun: 0, moon: 359 * degree })
+    expect new_moons_over(clock.hour, clock.hour) == [0, lunation]
+  }
 }
 
 // How many seconds clocks lag uniform time. The textbook's series share this with the C module.
