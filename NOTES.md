@@ -1,7 +1,11 @@
 # Notes
 
 ## Open questions
-None.
+- **May `--minutes` drop the seconds even where a note needs them?** Rounded, a note of 28 Feb 2025 would
+  read "sunrise 28 Feb 06:29, begins 28 Feb 06:29". By those times the sunrise falls in the tithi that's
+  said to be skipped, which breaks rule 3. The ticket asks for HH:MM in every note, but doesn't lift rules
+  3 and 9, so two such times keep their seconds (see the last rule below). That's 106 skips and doublings
+  in the 800 years, and no extra or lost month.
 
 ## Rules that must always hold
 1. Every date gets the tithi that's in effect at its sunrise.
@@ -19,6 +23,8 @@ None.
    are printed beside it.
 10. A lunar month's name that rests on a sankranti within 18 hours of a new moon is always marked in
     its table.
+11. With `--minutes`, every date has the same tithi, lunar month, mark and notes as without it.
+12. No printed time is more than 30 seconds from the exact one.
 
 ## Other rules
 - A tithi that begins in the very second of sunrise is the date's tithi. One that ends then is not.
@@ -47,3 +53,9 @@ None.
 - `almanac` refuses a year in which any month's first date, or next year's 1 Baisakh, is more than two
   days from its sankranti's date, even with `--month`. It names the first such month, with both dates.
 - `--lengths` is twelve numbers from 29 to 32, with commas and nothing else between them.
+- `--minutes` rounds to the nearest minute, and 30 seconds up. A time that rounds up to midnight takes
+  the next date. Refusals still go by, and name, a sankranti's exact date.
+- With `--minutes`, each column begins where it does without, and CHECK is two spaces after the last time.
+- Equal times in a note on a skipped or doubled tithi, or an extra or lost month, always mean that the
+  boundary or sankranti came first. So if one comes after the sunrise or new moon beside it, but would
+  round to the same minute, those two times keep their seconds in that note. All other times are rounded.
