@@ -41,12 +41,12 @@ fn month_table(month: OfficialMonth) -> Text {
 
 fn heading(month: OfficialMonth) -> Text {
   claim result.contains("DRAFT: check against the official calendar")
-  claim result.contains(day_and_time_text(month.sankranti))
+  claim result.contains(day_and_time_text(month.sankranti, :seconds))
 
   title = "{sankrantis.name(month.month)} {month.year} BS"
   """
     Lunar days for {title} ({date_text(month.first)} to {date_text(month.last)} AD)
-    {tables.preamble()}Sankranti: {day_and_time_text(month.sankranti)}
+    {tables.preamble()}Sankranti: {day_and_time_text(month.sankranti, :seconds)}
 
     {add_columns(tables.column_titles(), "BS", "Lunar month")}
 
@@ -85,12 +85,13 @@ fn entries(dates: [Day], held: [Lunation]) -> Text {
 fn entry(number: Int, day: Day, held: [Lunation]) -> Text {
   claim any lunation in held {
     lunation.opening.at <= day.today.sunrise < lunation.closing.at
-      and result == add_columns(tables.entry(day), "{number}", lunation.name(day.today.span.tithi))
+      and result
+        == add_columns(tables.entry(day, :seconds), "{number}", lunation.name(day.today.span.tithi))
   }
 
   lunation = held.first_where(each => each.holds(day.today.sunrise))
     else panic("a sunrise is in none of its month's lunations")
-  add_columns(tables.entry(day), "{number}", lunation.name(day.today.tithi()))
+  add_columns(tables.entry(day, :seconds), "{number}", lunation.name(day.today.tithi()))
 }
 
 // The notes at the end of a table, on the lunations that hold its sunrises.
@@ -148,45 +149,51 @@ fn extra_note(lunation: Lunation) -> Text {
     lunation.closing.at,
     lunation.opening.sun.ends,
   ] {
-    result.contains(day_and_time_text(at))
+    result.contains(day_and_time_text(at, :seconds))
   }
 
   sun = lunation.opening.sun
-  "Extra month: no sankranti falls in {lunation.name(1)}.\n" + tables.evidence([
-    ("sankranti", sun.begins),
-    ("new moon", lunation.opening.at),
-    ("new moon", lunation.closing.at),
-    ("sankranti", sun.ends),
-  ])
+  "Extra month: no sankranti falls in {lunation.name(1)}.\n" + tables.evidence(
+    [
+      ("sankranti", sun.begins),
+      ("new moon", lunation.opening.at),
+      ("new moon", lunation.closing.at),
+      ("sankranti", sun.ends),
+    ],
+    :seconds,
+  )
 }
 
 fn lost_note(lost: SunMonth, lunation: Lunation) -> Text {
   proved require lunation.opening.at < lost.begins < lost.ends <= lunation.closing.at
   claim result.starts_with("Lost month: ") and result.contains(sankrantis.name(lost.month))
   claim every at in [lunation.opening.at, lost.begins, lost.ends, lunation.closing.at] {
-    result.contains(day_and_time_text(at))
+    result.contains(day_and_time_text(at, :seconds))
   }
 
   statement = "Lost month: no new moon falls in the sun's {sankrantis.name(lost.month)}.\n"
   prove statement.contains(sankrantis.name(lost.month))
-  statement + tables.evidence([
-    ("new moon", lunation.opening.at),
-    ("sankranti", lost.begins),
-    ("sankranti", lost.ends),
-    ("new moon", lunation.closing.at),
-  ])
+  statement + tables.evidence(
+    [
+      ("new moon", lunation.opening.at),
+      ("sankranti", lost.begins),
+      ("sankranti", lost.ends),
+      ("new moon", lunation.closing.at),
+    ],
+    :seconds,
+  )
 }
 
 fn check_note(moon: NewMoon) -> Text {
   claim if moon.close_sankranti() is some(near) {
     result.starts_with("CHECK the lunar months: ")
-      and result.contains(day_and_time_text(moon.at))
-      and result.contains(day_and_time_text(near))
+      and result.contains(day_and_time_text(moon.at, :seconds))
+      and result.contains(day_and_time_text(near, :seconds))
   } else {
     result.is_empty()
   }
 
   sankranti = moon.close_sankranti() else return ""
-  "CHECK the lunar months: new moon {day_and_time_text(moon.at)}, "
-    + "sankranti {day_and_time_text(sankranti)}\n"
+  "CHECK the lunar months: new moon {day_and_time_text(moon.at, :seconds)}, "
+    + "sankranti {day_and_time_text(sankranti, :seconds)}\n"
 }

@@ -1,5 +1,5 @@
-// Dates and times, all in Nepal Time. Times are whole seconds, so that the times that are printed
-// are exactly the ones that were compared.
+// Dates and times, all in Nepal Time. Times are whole seconds, so that they can be printed exactly
+// as they were compared.
 
 import time { Date, DayNumber }
 
@@ -21,11 +21,29 @@ fn as_if_utc(at: Time) -> Moment { Moment.from_seconds(at) }
 
 pub fn date(at: Time) -> Date { time.date(as_if_utc(at)) }
 
-// Such as "06:54:31".
-pub fn time_text(at: Time) -> Text {
-  shown = time.time_of_day(as_if_utc(at))
-  "{shown.hour.zero_pad(2)}:{shown.minute.zero_pad(2)}:{shown.second.zero_pad(2)}"
+// How finely times of day are printed. Nothing is decided by a rounded time.
+pub type Precision = seconds | minutes
+
+// The time that's printed for `at`.
+pub fn rounded(at: Time, precision: Precision) -> Time {
+  match precision {
+    :seconds => at
+    :minutes => (at + 30).floor_div(minute) * minute
+  }
 }
+
+// Such as "06:54:31", or "06:55".
+pub fn time_text(at: Time, precision: Precision) -> Text {
+  shown = time.time_of_day(as_if_utc(rounded(at, precision)))
+  to_the_minute = "{shown.hour.zero_pad(2)}:{shown.minute.zero_pad(2)}"
+  match precision {
+    :seconds => "{to_the_minute}:{shown.second.zero_pad(2)}"
+    :minutes => to_the_minute
+  }
+}
+
+expect time_text(6 * hour + 42 * minute + 29, :minutes) == "06:42"
+expect time_text(6 * hour + 42 * minute + 30, :minutes) == "06:43"
 
 // Such as "01 Jan".
 pub fn day_text(at: Time) -> Text {
@@ -33,9 +51,15 @@ pub fn day_text(at: Time) -> Text {
   "{shown.day.zero_pad(2)} {time.month_names[shown.month - 1][..3]}"
 }
 
-pub fn day_and_time_text(at: Time) -> Text { "{day_text(at)} {time_text(at)}" }
+pub fn day_and_time_text(at: Time, precision: Precision) -> Text {
+  "{day_text(rounded(at, precision))} {time_text(at, precision)}"
+}
 
-expect day_and_time_text(-1) == "31 Dec 23:59:59" and day_and_time_text(3723) == "01 Jan 01:02:03"
+expect day_and_time_text(-1, :seconds) == "31 Dec 23:59:59"
+expect day_and_time_text(3723, :seconds) == "01 Jan 01:02:03"
+expect day_and_time_text(-15, :minutes) == "01 Jan 00:00"
+expect day_and_time_text(-30, :minutes) == "01 Jan 00:00"
+expect day_and_time_text(-31, :minutes) == "31 Dec 23:59"
 
 const weekdays: [Str; 7] = ["Mon", "Tue", "Wed", "Thu", "Fri", "Sat", "Sun"]
 

@@ -3,7 +3,7 @@ import io
 import time { Date, YearMonth }
 import ./almanac
 import ./boundaries { NoBoundary }
-import ./clock
+import ./clock { Precision }
 import ./official { Misplaced }
 import ./report { Report, agree_in_years }
 import ./sankrantis { NoSankranti }
@@ -28,6 +28,7 @@ type Command =
 
 data TableOptions {
   month: Month?,  // print only this month
+  minutes: Bool,  // print times to the nearest minute, as HH:MM
 }
 
 data AlmanacOptions {
@@ -58,26 +59,30 @@ fn next_year() -> Year {
   Year.of(year) else fail cli.invalid("lunar-days", "next year, {year}, isn't from 1600 to 2399 AD")
 }
 
+fn precision_for(minutes: Bool) -> Precision {
+  if minutes { :minutes } else { :seconds }
+}
+
 // Whether the text has the whole table for this month.
-spec fn has_table(text: [u8], year: Int, month: Int) -> Bool {
-  any tables.month_table(asked) returned drafted {
-    asked.year == year and asked.month == month and text.contains(drafted)
+spec fn has_table(text: [u8], year: Int, month: Int, precision: Precision) -> Bool {
+  any tables.month_table(asked, used) returned drafted {
+    asked.year == year and asked.month == month and used == precision and text.contains(drafted)
   }
 }
 
-fn print_tables(year: Year, only: Month?) {
+fn print_tables(year: Year, only: Month?, precision: Precision) {
   claim if succeeds {
     io.printed() is some(out)
-      and every month in (only else 1)..=(only else 12) { has_table(out, year, month) }
+      and every month in (only else 1)..=(only else 12) { has_table(out, year, month, precision) }
   }
 
   first = only else 1
   var text = ""
   for month in first..(only else 12) + 1 {
-    invariant every earlier in first..month { has_table(text.bytes, year, earlier) }
+    invariant every earlier in first..month { has_table(text.bytes, year, earlier, precision) }
 
     if month > first { text.add("\n") }
-    text.add(tables.month_table(YearMonth { year, month }))
+    text.add(tables.month_table(YearMonth { year, month }, precision))
   }
 
   io.write_stdout(text)
@@ -125,7 +130,7 @@ fn print_comparison(years: Years) -> u8 {
 fn run() -> u8 {
   match cli.read<Command>("lunar-days") {
     :table(year, options) => {
-      print_tables(year else next_year(), options.month)
+      print_tables(year else next_year(), options.month, precision_for(options.minutes))
       0
     }
     :almanac(year, options) => {

@@ -22,6 +22,27 @@ test "one month can be printed alone" {
   expect main() == 0 and titles() == ["Lunar days for May 2024 AD"]
 }
 
+const may_2023: [u8] = embed "golden/may-2023.txt"
+const may_2023_minutes: [u8] = embed "golden/may-2023-minutes.txt"  // A time rounds up to midnight
+const february_2028_minutes: [u8] = embed "golden/february-2028-minutes.txt"  // A close call
+
+test "a table's times are rounded just if --minutes is given" {
+  (line, expected) = each(
+    ("table 2023 --month 5", may_2023),
+    ("table --minutes 2023 --month 5", may_2023_minutes),
+    ("table 2028 --month 2 --minutes", february_2028_minutes),
+  )
+
+  Env.arguments = line.words().map(word => "{word}")
+  expect main() == 0 and output() == expected.utf8_lossy()
+}
+
+test "a whole year can be printed to the minute" {
+  Env.arguments = ["table", "2028", "--minutes"]
+  expect main() == 0 and titles().size == 12
+  expect output().contains(february_2028_minutes.utf8_lossy())
+}
+
 test "next year is the default, by the date in Nepal" {
   (now, year) = each(("2027-12-31T18:14:59Z", 2028), ("2027-12-31T18:15:00Z", 2029))
   Clock.now.answer_next(time.parse(now) else panic("not a time"))
@@ -69,6 +90,11 @@ test "years that are backward or aren't covered are refused" {
   years = each("--from 2001 --to 2000", "--from 1599", "--to 2400")
   Env.arguments = "compare {years}".words().map(word => "{word}")
   expect main() == 2 and output() == ""
+}
+
+test "a comparison doesn't take --minutes" {
+  Env.arguments = ["compare", "--from", "2028", "--to", "2028", "--minutes"]
+  expect main() == 2 and output() == "" and has_logged("unknown option --minutes")
 }
 
 fn run_almanac(line: Str) -> u8 {

@@ -10,7 +10,7 @@ test "the months follow one another from 1 Baisakh" {
     == "2025-04-14 2025-05-15 2025-06-15 2025-07-17 2025-08-17 2025-09-17 "
       + "2025-10-18 2025-11-17 2025-12-16 2026-01-15 2026-02-13 2026-03-15"
   expect listed.map(each => each.last - each.first + 1) == lengths_of(usual).dates
-  expect clock.day_and_time_text(listed[8].sankranti) == "16 Dec 04:29:11"
+  expect clock.day_and_time_text(listed[8].sankranti, :seconds) == "16 Dec 04:29:11"
 }
 
 test "lengths read back as they're written" (lengths: Lengths) {

@@ -200,7 +200,7 @@ fn row(label: Str, cell: fn(Column) -> Text) -> List<Text> {
 fn difference(pair: Pair) -> Text {
   // The editor is told which date it is, and is shown the times behind it.
   claim result.starts_with("{clock.date(pair.day.today.sunrise)}: {cause(pair)}\n")
-  claim result.contains(tables.entry(pair.day))
+  claim result.contains(tables.entry(pair.day, :seconds))
 
   day = pair.day
   by_old = reading(pair.is_old_second_of_two(), pair.old_today, pair.old_step(), pair.old_tomorrow)
@@ -209,7 +209,7 @@ fn difference(pair: Pair) -> Text {
     {clock.date(day.today.sunrise)}: {cause(pair)}
       Old: {by_old}
       New: {by_new}
-    {tables.entry(day)}
+    {tables.entry(day, :seconds)}
     """
 }
 
@@ -226,7 +226,7 @@ fn cause(pair: Pair) -> Text {
   }
 
   offset = clock.offset_text(morning.nearest_boundary(), morning.sunrise)
-  "close call, with a boundary {offset} sunrise {clock.day_and_time_text(morning.sunrise)}"
+  "close call, with a boundary {offset} sunrise {clock.day_and_time_text(morning.sunrise, :seconds)}"
 }
 
 fn reading(is_second_of_two: Bool, today: Tithi, step: Step, tomorrow: Tithi) -> Text {

@@ -39,7 +39,7 @@ test "sankrantis are at the times that the shop expects" {
     (2398, 3, "20 Jun 20:39:06"),
   )
 
-  expect clock.day_and_time_text(from_baisakh(year)[month - 1]) == expected
+  expect clock.day_and_time_text(from_baisakh(year)[month - 1], :seconds) == expected
 }
 
 test "a sun that stands still is refused" with Shop = SteadySky { pace: 150 } {

@@ -2,7 +2,7 @@
 
 import time { YearMonth }
 import ./boundaries { Span }
-import ./clock { Time, day_and_time_text }
+import ./clock { Precision, Time, day_and_time_text }
 import ./days { Day, Morning }
 import ./tithi
 
@@ -16,22 +16,24 @@ pub fn preamble() -> Text {
     """
 }
 
-pub fn month_table(month: YearMonth) -> Text {
+pub fn month_table(month: YearMonth, precision: Precision) -> Text {
   // Below its heading, a table has an entry for each of the month's dates, once and in order.
   claim if succeeds {
     any days.reckon(first, last) returned reckoned {
       first == month.first_day().day_number()
         and last == month.last_day().day_number()
-        and result.bytes == heading(month).bytes + reckoned.flat_map(day => entry(day).bytes)
+        and result.bytes
+          == heading(month).bytes + reckoned.flat_map(day => entry(day, precision).bytes)
     }
   }
 
   dates = days.reckon(month.first_day().day_number(), month.last_day().day_number())
   var text = heading(month)
   for at, day in dates {
-    invariant text.bytes == heading(month).bytes + dates[..at].flat_map(each => entry(each).bytes)
+    invariant text.bytes
+      == heading(month).bytes + dates[..at].flat_map(each => entry(each, precision).bytes)
 
-    text.add(entry(day))
+    text.add(entry(day, precision))
   }
 
   text
@@ -64,44 +66,50 @@ fn columns(date: Str, sunrise: Str, name: Str, begins: Str, ends: Str) -> Text {
 }
 
 // A date's row, and the notes below it.
-pub fn entry(day: Day) -> Text {
-  claim result.starts_with(row(day.today))
+pub fn entry(day: Day, precision: Precision) -> Text {
+  claim result.starts_with(row(day.today, precision))
   claim if day.today.is_close_call() { result.contains("  CHECK\n") }
 
   // A tithi that's passed over or repeated is always pointed out, with the mornings that show it.
   claim if day.skipped() is some(span) {
-    result.contains(skipped_note(span, day.today, day.tomorrow))
+    result.contains(skipped_note(span, day.today, day.tomorrow, precision))
   }
 
   claim if day.today.span.tithi == day.tomorrow.span.tithi {
-    result.contains(doubled_note("first", day.today, day.tomorrow))
+    result.contains(doubled_note("first", day.today, day.tomorrow, precision))
   }
 
   claim if day.yesterday.span.tithi == day.today.span.tithi {
-    result.contains(doubled_note("second", day.yesterday, day.today))
+    result.contains(doubled_note("second", day.yesterday, day.today, precision))
   }
 
   today = day.today
-  var text = row(today)
+  var text = row(today, precision)
   text.add(if today.is_close_call() { "  CHECK\n{close_call_note(today)}" } else { "\n" })
-  if day.is_second_of_two() { text.add(doubled_note("second", day.yesterday, today)) }
-  if day.is_first_of_two() { text.add(doubled_note("first", today, day.tomorrow)) }
-  if day.skipped() is some(span) { text.add(skipped_note(span, today, day.tomorrow)) }
+  if day.is_second_of_two() {
+    text.add(doubled_note("second", day.yesterday, today, precision))
+  }
+
+  if day.is_first_of_two() {
+    text.add(doubled_note("first", today, day.tomorrow, precision))
+  }
+
+  if day.skipped() is some(span) { text.add(skipped_note(span, today, day.tomorrow, precision)) }
   text
 }
 
-fn row(morning: Morning) -> Text {
+fn row(morning: Morning, precision: Precision) -> Text {
   claim result.contains(tithi.name(morning.span.tithi))
-  claim result.contains(clock.time_text(morning.sunrise))
-  claim result.contains(day_and_time_text(morning.span.begins))
-  claim result.ends_with(day_and_time_text(morning.span.ends))
+  claim result.contains(clock.time_text(morning.sunrise, precision))
+  claim result.contains(day_and_time_text(morning.span.begins, precision))
+  claim result.ends_with(day_and_time_text(morning.span.ends, precision))
 
   columns(
     "{clock.weekday_text(morning.sunrise)} {clock.day_text(morning.sunrise)}",
-    clock.time_text(morning.sunrise),
+    clock.time_text(morning.sunrise, precision),
     tithi.name(morning.tithi()),
-    day_and_time_text(morning.span.begins),
-    day_and_time_text(morning.span.ends),
+    day_and_time_text(morning.span.begins, precision),
+    day_and_time_text(morning.span.ends, precision),
   )
 }
 
@@ -112,41 +120,47 @@ fn close_call_note(morning: Morning) -> Text {
   "  Close call: it {event} {offset} sunrise, so the tithi may be {tithi.name(morning.rival())}.\n"
 }
 
-fn doubled_note(which: Str, first: Morning, second: Morning) -> Text {
+fn doubled_note(which: Str, first: Morning, second: Morning, precision: Precision) -> Text {
   proved require first.span.begins <= first.sunrise < second.sunrise < first.span.ends
   claim result.starts_with("  Doubled: ") and result.contains(tithi.name(first.span.tithi))
   claim every at in [first.span.begins, first.sunrise, second.sunrise, first.span.ends] {
-    result.contains(day_and_time_text(at))
+    result.contains(day_and_time_text(at, precision))
   }
 
   span = first.span
   "  Doubled: the {which} of two dates with {tithi.name(span.tithi)}.{doubt(first, second)}\n"
-    + evidence([
-      ("begins", span.begins),
-      ("sunrise", first.sunrise),
-      ("sunrise", second.sunrise),
-      ("ends", span.ends),
-    ])
+    + evidence(
+      [
+        ("begins", span.begins),
+        ("sunrise", first.sunrise),
+        ("sunrise", second.sunrise),
+        ("ends", span.ends),
+      ],
+      precision,
+    )
 }
 
-fn skipped_note(span: Span, before: Morning, after: Morning) -> Text {
+fn skipped_note(span: Span, before: Morning, after: Morning, precision: Precision) -> Text {
   proved require before.sunrise < span.begins < span.ends <= after.sunrise
   claim result.starts_with("  Skipped: ") and result.contains(tithi.name(span.tithi))
   claim every at in [before.sunrise, span.begins, span.ends, after.sunrise] {
-    result.contains(day_and_time_text(at))
+    result.contains(day_and_time_text(at, precision))
   }
 
-  "  Skipped: no sunrise falls in {tithi.name(span.tithi)}.{doubt(before, after)}\n" + evidence([
-    ("sunrise", before.sunrise),
-    ("begins", span.begins),
-    ("ends", span.ends),
-    ("sunrise", after.sunrise),
-  ])
+  "  Skipped: no sunrise falls in {tithi.name(span.tithi)}.{doubt(before, after)}\n" + evidence(
+    [
+      ("sunrise", before.sunrise),
+      ("begins", span.begins),
+      ("ends", span.ends),
+      ("sunrise", after.sunrise),
+    ],
+    precision,
+  )
 }
 
 // A note repeats all four of its times, since one of its sunrises may be in another month's table.
-pub fn evidence(events: [(Str, Time)]) -> Text {
-  "    {events.map(((event, at)) => "{event} {day_and_time_text(at)}").join(", ")}\n"
+pub fn evidence(events: [(Str, Time)], precision: Precision) -> Text {
+  "    {events.map(((event, at)) => "{event} {day_and_time_text(at, precision)}").join(", ")}\n"
 }
 
 // A close call at either sunrise could undo a skip or a doubling.

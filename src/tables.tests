@@ -3,7 +3,7 @@ import ./shop { Shop }
 
 const six = 6 * clock.hour
 
-fn first_entry() -> Text { entry(days.reckon(0, 0)[0]) }
+fn first_entry() -> Text { entry(days.reckon(0, 0)[0], :seconds) }
 
 // At a pace of 150 a tithi lasts 22:13:20, and at 125 it lasts 26:40:00.
 test "an ordinary date is one row" with Shop = SteadySky { pace: 150 } {
@@ -47,7 +47,7 @@ test "a doubling that began last year shows last year's sunrise" {
 
 test "a month is labeled as a draft, and has a row for each date" {
   (year, month, dates) = each((2028, 2, 29), (2100, 2, 28), (1600, 1, 31), (2399, 12, 31))
-  lines = month_table(YearMonth { year, month }).lines().map(line => "{line}")
+  lines = month_table(YearMonth { year, month }, :seconds).lines().map(line => "{line}")
   expect lines[1] == "DRAFT: check against the official calendar before printing."
   expect lines[6..].count(line => not line.starts_with(" ")) == dates
 }
