@@ -1,7 +1,7 @@
 // Lays out a Bikram Sambat month's table.
 
 import time { DayNumber }
-import ./clock { Time, day_and_time_text }
+import ./clock { Precision, Time, day_and_time_text }
 import ./days { Day }
 import ./lunations { Lunation, NewMoon, are_consecutive }
 import ./official { OfficialMonth }
@@ -9,19 +9,22 @@ import ./sankrantis { SunMonth }
 import ./tables
 
 // Whether this is the table that was drafted for a month.
-spec fn is_table_of(month: OfficialMonth, text: Text) -> Bool {
-  any month_table(asked) returned drafted { asked == month and drafted == text }
+spec fn is_table_of(month: OfficialMonth, text: Text, precision: Precision) -> Bool {
+  any month_table(asked, used) returned drafted {
+    asked == month and used == precision and drafted == text
+  }
 }
 
-pub fn month_tables(months: [OfficialMonth]) -> List<Text> {
+pub fn month_tables(months: [OfficialMonth], precision: Precision) -> List<Text> {
   claim if succeeds {
-    result.size == months.size and every i, text in result { is_table_of(months[i], text) }
+    result.size == months.size
+      and every i, text in result { is_table_of(months[i], text, precision) }
   }
 
-  months.map(month => month_table(month))
+  months.map(month => month_table(month, precision))
 }
 
-fn month_table(month: OfficialMonth) -> Text {
+fn month_table(month: OfficialMonth, precision: Precision) -> Text {
   // The entries are for just the month's dates, and the notes for just the lunations of its
   // sunrises.
   claim if succeeds {
@@ -29,24 +32,27 @@ fn month_table(month: OfficialMonth) -> Text {
       first == month.first and last == month.last and any lunations.over(from, to) returned held {
         dates.first()?.today.sunrise == from
           and dates.last()?.today.sunrise == to
-          and result.bytes == heading(month).bytes + entries(dates, held).bytes + notes(held).bytes
+          and result.bytes
+            == heading(month, precision).bytes
+              + entries(dates, held, precision).bytes
+              + notes(held, precision).bytes
       }
     }
   }
 
   dates = days.reckon(month.first, month.last)
   held = lunations.over(dates[0].today.sunrise, dates[dates.size - 1].today.sunrise)
-  heading(month) + entries(dates, held) + notes(held)
+  heading(month, precision) + entries(dates, held, precision) + notes(held, precision)
 }
 
-fn heading(month: OfficialMonth) -> Text {
+fn heading(month: OfficialMonth, precision: Precision) -> Text {
   claim result.contains("DRAFT: check against the official calendar")
-  claim result.contains(day_and_time_text(month.sankranti, :seconds))
+  claim result.contains(day_and_time_text(month.sankranti, precision))
 
   title = "{sankrantis.name(month.month)} {month.year} BS"
   """
     Lunar days for {title} ({date_text(month.first)} to {date_text(month.last)} AD)
-    {tables.preamble()}Sankranti: {day_and_time_text(month.sankranti, :seconds)}
+    {tables.preamble()}Sankranti: {day_and_time_text(month.sankranti, precision)}
 
     {add_columns(tables.column_titles(), "BS", "Lunar month")}
 
@@ -72,75 +78,80 @@ fn add_columns(text: Str, number: Str, lunar_month: Str) -> Text {
     + text[tables.before_tithi..]
 }
 
-fn entries(dates: [Day], held: [Lunation]) -> Text {
+fn entries(dates: [Day], held: [Lunation], precision: Precision) -> Text {
   // Each date has its entry, once and in order, and they're numbered from 1.
-  claim result.bytes == range_list(0, dates.size).flat_map(i => entry(i + 1, dates[i], held).bytes)
+  claim result.bytes
+    == range_list(0, dates.size).flat_map(i => entry(i + 1, dates[i], held, precision).bytes)
 
   var text = ""
-  for at, day in dates { text.add(entry(at + 1, day, held)) }
+  for at, day in dates { text.add(entry(at + 1, day, held, precision)) }
 
   text
 }
 
-fn entry(number: Int, day: Day, held: [Lunation]) -> Text {
+fn entry(number: Int, day: Day, held: [Lunation], precision: Precision) -> Text {
   claim any lunation in held {
     lunation.opening.at <= day.today.sunrise < lunation.closing.at
-      and result
-        == add_columns(tables.entry(day, :seconds), "{number}", lunation.name(day.today.span.tithi))
+      and result == add_columns(
+        tables.entry(day, precision),
+        "{number}",
+        lunation.name(day.today.span.tithi),
+      )
   }
 
   lunation = held.first_where(each => each.holds(day.today.sunrise))
     else panic("a sunrise is in none of its month's lunations")
-  add_columns(tables.entry(day, :seconds), "{number}", lunation.name(day.today.tithi()))
+  add_columns(tables.entry(day, precision), "{number}", lunation.name(day.today.tithi()))
 }
 
 // The notes at the end of a table, on the lunations that hold its sunrises.
-fn notes(held: [Lunation]) -> Text {
+fn notes(held: [Lunation], precision: Precision) -> Text {
   claim result.bytes
-    == held.flat_map(each => month_note(each).bytes)
-      + check_note(held[0].opening).bytes
-      + held.flat_map(each => check_note(each.closing).bytes)
+    == held.flat_map(each => month_note(each, precision).bytes)
+      + check_note(held[0].opening, precision).bytes
+      + held.flat_map(each => check_note(each.closing, precision).bytes)
 
   // A name rests on both of its lunation's new moons, so neither goes unchecked.
   claim if are_consecutive(held) {
     every lunation in held {
-      result.contains(check_note(lunation.opening))
-        and result.contains(check_note(lunation.closing))
+      result.contains(check_note(lunation.opening, precision))
+        and result.contains(check_note(lunation.closing, precision))
     }
   }
 
   var text = ""
   for at, lunation in held {
-    invariant text.bytes == held[..at].flat_map(each => month_note(each).bytes)
+    invariant text.bytes == held[..at].flat_map(each => month_note(each, precision).bytes)
 
-    text.add(month_note(lunation))
+    text.add(month_note(lunation, precision))
   }
 
   // Each later lunation opens with the new moon that closed the one before.
-  text.add(check_note(held[0].opening))
+  text.add(check_note(held[0].opening, precision))
   spec before = text.bytes
   for at, lunation in held {
-    invariant text.bytes == before + held[..at].flat_map(each => check_note(each.closing).bytes)
-    invariant text.contains(check_note(held[0].opening))
-    invariant every i in 0..at { text.contains(check_note(held[i].closing)) }
+    invariant text.bytes
+      == before + held[..at].flat_map(each => check_note(each.closing, precision).bytes)
+    invariant text.contains(check_note(held[0].opening, precision))
+    invariant every i in 0..at { text.contains(check_note(held[i].closing, precision)) }
 
-    text.add(check_note(lunation.closing))
+    text.add(check_note(lunation.closing, precision))
   }
 
   text
 }
 
-fn month_note(lunation: Lunation) -> Text {
+fn month_note(lunation: Lunation, precision: Precision) -> Text {
   // There's a note just when the months' names don't advance by one.
   claim result.is_empty() == (lunation.closing.sun.month == lunation.opening.sun.month % 12 + 1)
-  claim if lunation.is_extra() { result == extra_note(lunation) }
-  claim if lunation.lost() is some(lost) { result == lost_note(lost, lunation) }
+  claim if lunation.is_extra() { result == extra_note(lunation, precision) }
+  claim if lunation.lost() is some(lost) { result == lost_note(lost, lunation, precision) }
 
-  if lunation.is_extra() { return extra_note(lunation) }
-  if lunation.lost() is some(lost) { lost_note(lost, lunation) } else { "" }
+  if lunation.is_extra() { return extra_note(lunation, precision) }
+  if lunation.lost() is some(lost) { lost_note(lost, lunation, precision) } else { "" }
 }
 
-fn extra_note(lunation: Lunation) -> Text {
+fn extra_note(lunation: Lunation, precision: Precision) -> Text {
   proved require lunation.is_extra()
   claim result.starts_with("Extra month: ") and result.contains(lunation.name(1))
   claim every at in [
@@ -149,7 +160,7 @@ fn extra_note(lunation: Lunation) -> Text {
     lunation.closing.at,
     lunation.opening.sun.ends,
   ] {
-    result.contains(day_and_time_text(at, :seconds))
+    result.contains(day_and_time_text(at, precision))
   }
 
   sun = lunation.opening.sun
@@ -160,15 +171,15 @@ fn extra_note(lunation: Lunation) -> Text {
       ("new moon", lunation.closing.at),
       ("sankranti", sun.ends),
     ],
-    :seconds,
+    precision,
   )
 }
 
-fn lost_note(lost: SunMonth, lunation: Lunation) -> Text {
+fn lost_note(lost: SunMonth, lunation: Lunation, precision: Precision) -> Text {
   proved require lunation.opening.at < lost.begins < lost.ends <= lunation.closing.at
   claim result.starts_with("Lost month: ") and result.contains(sankrantis.name(lost.month))
   claim every at in [lunation.opening.at, lost.begins, lost.ends, lunation.closing.at] {
-    result.contains(day_and_time_text(at, :seconds))
+    result.contains(day_and_time_text(at, precision))
   }
 
   statement = "Lost month: no new moon falls in the sun's {sankrantis.name(lost.month)}.\n"
@@ -180,20 +191,20 @@ fn lost_note(lost: SunMonth, lunation: Lunation) -> Text {
       ("sankranti", lost.ends),
       ("new moon", lunation.closing.at),
     ],
-    :seconds,
+    precision,
   )
 }
 
-fn check_note(moon: NewMoon) -> Text {
+fn check_note(moon: NewMoon, precision: Precision) -> Text {
   claim if moon.close_sankranti() is some(near) {
     result.starts_with("CHECK the lunar months: ")
-      and result.contains(day_and_time_text(moon.at, :seconds))
-      and result.contains(day_and_time_text(near, :seconds))
+      and result.contains(day_and_time_text(moon.at, precision))
+      and result.contains(day_and_time_text(near, precision))
   } else {
     result.is_empty()
   }
 
   sankranti = moon.close_sankranti() else return ""
-  "CHECK the lunar months: new moon {day_and_time_text(moon.at, :seconds)}, "
-    + "sankranti {day_and_time_text(sankranti, :seconds)}\n"
+  "CHECK the lunar months: new moon {day_and_time_text(moon.at, precision)}, "
+    + "sankranti {day_and_time_text(sankranti, precision)}\n"
 }

@@ -14,7 +14,7 @@ fn ending(table_text: Str) -> Text {
 
 test "a table has its heading, and each date its number and lunar month" {
   with Shop = TurningSky { month: 31 * clock.day, sankranti: 10 * clock.day } {
-    text = month_table(january)
+    text = month_table(january, :seconds)
     expect ending(text) == "" and text.starts_with("""
       Lunar days for Poush 2026 BS (01 Jan 1970 to 30 Jan 1970 AD)
       DRAFT: check against the official calendar before printing.
@@ -31,9 +31,17 @@ test "a table has its heading, and each date its number and lunar month" {
   }
 }
 
+test "a sankranti that rounds up to midnight takes the next date, and no month's dates move" {
+  with Shop = TurningSky { month: 31 * clock.day, sankranti: 10 * clock.day } {
+    text = month_table(OfficialMonth { ..january, sankranti: -15 }, :minutes)
+    expect text.starts_with("Lunar days for Poush 2026 BS (01 Jan 1970 to 30 Jan 1970 AD)\n")
+    expect text.contains("\nSankranti: 01 Jan 00:00\n")
+  }
+}
+
 test "an extra month is shown between its two sankrantis, and both its new moons are checked" {
   with Shop = TurningSky { month: 31 * clock.day, sankranti: -18 * clock.hour } {
-    expect ending(month_table(january)) == """
+    expect ending(month_table(january, :seconds)) == """
       Extra month: no sankranti falls in Adhik Baisakh.
           sankranti 31 Dec 06:00:00, new moon 01 Jan 00:00:00, new moon 30 Jan 12:00:00, sankranti 31 Jan 06:00:00
       CHECK the lunar months: new moon 01 Jan 00:00:00, sankranti 31 Dec 06:00:00
@@ -44,7 +52,7 @@ test "an extra month is shown between its two sankrantis, and both its new moons
 
 test "a lost month is shown between its two new moons, and a shared new moon is checked once" {
   with Shop = TurningSky { month: 29 * clock.day + 6 * clock.hour, sankranti: clock.hour } {
-    expect ending(month_table(OfficialMonth { ..january, last: 30 })) == """
+    expect ending(month_table(OfficialMonth { ..january, last: 30 }, :seconds)) == """
       Lost month: no new moon falls in the sun's Baisakh.
           new moon 01 Jan 00:00:00, sankranti 01 Jan 01:00:00, sankranti 30 Jan 07:00:00, new moon 30 Jan 12:00:00
       CHECK the lunar months: new moon 01 Jan 00:00:00, sankranti 01 Jan 01:00:00
@@ -65,7 +73,7 @@ test "a lunation is noted only if it holds one of the table's sunrises" {
     sankranti: new_moon + sankranti_offset,
     new_moon,
   } {
-    text = month_table(january)
+    text = month_table(january, :seconds)
     expect text.contains("Extra month") == is_noted and text.contains("Adhik") == is_noted
   }
 }

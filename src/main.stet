@@ -35,6 +35,7 @@ data AlmanacOptions {
   starts: Date,               // the official AD date of 1 Baisakh, such as 2025-04-14
   lengths: official.Lengths,  // the twelve months' official lengths, with commas between them
   month: Month?,              // print only this month, counting from Baisakh
+  minutes: Bool,              // print times to the nearest minute, as HH:MM
 }
 
 data Years {
@@ -96,8 +97,9 @@ fn print_almanac(year: official.Year, options: AlmanacOptions) {
         and starts == options.starts
         and lengths == options.lengths
         and all_months.size == 12
-        and any almanac.month_tables(chosen) returned drafted {
+        and any almanac.month_tables(chosen, used) returned drafted {
           chosen == all_months[(options.month else 1) - 1..(options.month else 12)]
+            and (used == :minutes) == options.minutes
             and io.printed() == drafted.join("\n").bytes
         }
     }
@@ -105,7 +107,7 @@ fn print_almanac(year: official.Year, options: AlmanacOptions) {
 
   months = official.months(year, options.starts, options.lengths)
   wanted = months[(options.month else 1) - 1..(options.month else 12)]
-  io.write_stdout(almanac.month_tables(wanted).join("\n"))
+  io.write_stdout(almanac.month_tables(wanted, precision_for(options.minutes)).join("\n"))
 }
 
 // Returns the exit code, which is 1 if the methods differ anywhere but at a close call.

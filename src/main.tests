@@ -137,15 +137,31 @@ test "an almanac month is laid out as the shop asked" {
   expect run_almanac(line) == 0 and output() == expected.utf8_lossy()
 }
 
+const jestha_2083_minutes: [u8] = embed "golden/jestha-2083-minutes.txt"  // An extra month
+const mangsir_2020_minutes: [u8] = embed "golden/mangsir-2020-minutes.txt"
+
+test "--minutes rounds the times in an almanac's heading, rows and notes" {
+  (line, expected) = each(
+    ("2083 --starts 2026-04-14 {lengths} --month 2 --minutes", jestha_2083_minutes),
+    (
+      "2020 --minutes --starts 1963-04-14 --lengths 31,31,32,31,31,31,30,29,29,30,30,30 --month 8",
+      mangsir_2020_minutes,
+    ),
+  )
+
+  expect run_almanac(line) == 0 and output() == expected.utf8_lossy()
+}
+
 test "an almanac year is its twelve months, with a blank line between them" {
+  year = "2082 {starts} {lengths} {each("", "--minutes")}"
   var tables_alone = List<Text>()
   for month in 1..=12 {
-    expect run_almanac("2082 {starts} {lengths} --month {month}") == 0
+    expect run_almanac("{year} --month {month}") == 0
     tables_alone.push(output())
     Stdout.out.clear()
   }
 
-  expect run_almanac("2082 {starts} {lengths}") == 0 and output() == tables_alone.join("\n")
+  expect run_almanac(year) == 0 and output() == tables_alone.join("\n")
 }
 
 test "a wrong almanac command line is refused, with what's wrong" {
@@ -167,6 +183,7 @@ test "a wrong almanac command line is refused, with what's wrong" {
 test "a misplaced month is named with both dates, even if it wouldn't be printed" {
   (line, first, sankranti) = each(
     ("2083 {starts} {lengths}", "1 Baisakh 2083 would be 2025-04-14", "2026-04-14"),
+    ("2083 {starts} {lengths} --minutes", "1 Baisakh 2083 would be 2025-04-14", "2026-04-14"),
     (
       "2082 {starts} --lengths 31,31,32,31,32,32,31,29,30,29,30,30 --month 1",
       "1 Kartik 2082 would be 2025-10-20",
@@ -188,6 +205,16 @@ test "the help points to almanac for Bikram Sambat" {
   words: List<Str> = each(["--help"], ["table", "--help"])
   help = cli.parse<Command>("lunar-days", words) catch e {
     expect e.help.any(line => "{line}".contains("Bikram Sambat, use almanac"))
+    return
+  }
+
+  panic("not the help: {help}")
+}
+
+test "the help for table and almanac tells of --minutes" {
+  words: List<Str> = [each("table", "almanac"), "--help"]
+  help = cli.parse<Command>("lunar-days", words) catch e {
+    expect e.help.any(line => "{line}".contains("--minutes"))
     return
   }
 
