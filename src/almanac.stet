@@ -154,45 +154,46 @@ fn month_note(lunation: Lunation, precision: Precision) -> Text {
 fn extra_note(lunation: Lunation, precision: Precision) -> Text {
   proved require lunation.is_extra()
   claim result.starts_with("Extra month: ") and result.contains(lunation.name(1))
-  claim every at in [
-    lunation.opening.sun.begins,
-    lunation.opening.at,
-    lunation.closing.at,
-    lunation.opening.sun.ends,
-  ] {
+  spec apart = clock.to_tell_apart(lunation.closing.at, lunation.opening.sun.ends, precision)
+  claim every at in [lunation.opening.sun.begins, lunation.opening.at] {
     result.contains(day_and_time_text(at, precision))
   }
 
+  claim every at in [lunation.closing.at, lunation.opening.sun.ends] {
+    result.contains(day_and_time_text(at, apart))
+  }
+
   sun = lunation.opening.sun
-  "Extra month: no sankranti falls in {lunation.name(1)}.\n" + tables.evidence(
-    [
-      ("sankranti", sun.begins),
-      ("new moon", lunation.opening.at),
-      ("new moon", lunation.closing.at),
-      ("sankranti", sun.ends),
-    ],
-    precision,
-  )
+  finer = clock.to_tell_apart(lunation.closing.at, sun.ends, precision)
+  "Extra month: no sankranti falls in {lunation.name(1)}.\n" + tables.evidence([
+    ("sankranti", sun.begins, precision),
+    ("new moon", lunation.opening.at, precision),
+    ("new moon", lunation.closing.at, finer),
+    ("sankranti", sun.ends, finer),
+  ])
 }
 
 fn lost_note(lost: SunMonth, lunation: Lunation, precision: Precision) -> Text {
   proved require lunation.opening.at < lost.begins < lost.ends <= lunation.closing.at
   claim result.starts_with("Lost month: ") and result.contains(sankrantis.name(lost.month))
-  claim every at in [lunation.opening.at, lost.begins, lost.ends, lunation.closing.at] {
+  spec apart = clock.to_tell_apart(lunation.opening.at, lost.begins, precision)
+  claim every at in [lunation.opening.at, lost.begins] {
+    result.contains(day_and_time_text(at, apart))
+  }
+
+  claim every at in [lost.ends, lunation.closing.at] {
     result.contains(day_and_time_text(at, precision))
   }
 
+  finer = clock.to_tell_apart(lunation.opening.at, lost.begins, precision)
   statement = "Lost month: no new moon falls in the sun's {sankrantis.name(lost.month)}.\n"
   prove statement.contains(sankrantis.name(lost.month))
-  statement + tables.evidence(
-    [
-      ("new moon", lunation.opening.at),
-      ("sankranti", lost.begins),
-      ("sankranti", lost.ends),
-      ("new moon", lunation.closing.at),
-    ],
-    precision,
-  )
+  statement + tables.evidence([
+    ("new moon", lunation.opening.at, finer),
+    ("sankranti", lost.begins, finer),
+    ("sankranti", lost.ends, precision),
+    ("new moon", lunation.closing.at, precision),
+  ])
 }
 
 fn check_note(moon: NewMoon, precision: Precision) -> Text {

@@ -62,6 +62,28 @@ test "a lost month is shown between its two new moons, and a shared new moon is 
   }
 }
 
+test "an extra month keeps its seconds only where rounding would put a sankranti in it" {
+  with Shop = TurningSky { month: helpers.lunation + 20, sankranti: -10 } {
+    expect ending(month_table(january, :minutes)) == """
+      Extra month: no sankranti falls in Adhik Baisakh.
+          sankranti 01 Jan 00:00, new moon 01 Jan 00:00, new moon 30 Jan 12:00:00, sankranti 30 Jan 12:00:10
+      CHECK the lunar months: new moon 01 Jan 00:00, sankranti 01 Jan 00:00
+      CHECK the lunar months: new moon 30 Jan 12:00, sankranti 30 Jan 12:00
+      """
+  }
+}
+
+test "a lost month keeps its seconds only where rounding would put a new moon in it" {
+  with Shop = TurningSky { month: helpers.lunation - 20, sankranti: 10 } {
+    expect ending(month_table(january, :minutes)) == """
+      Lost month: no new moon falls in the sun's Baisakh.
+          new moon 01 Jan 00:00:00, sankranti 01 Jan 00:00:10, sankranti 30 Jan 12:00, new moon 30 Jan 12:00
+      CHECK the lunar months: new moon 01 Jan 00:00, sankranti 01 Jan 00:00
+      CHECK the lunar months: new moon 30 Jan 12:00, sankranti 30 Jan 12:00
+      """
+  }
+}
+
 // The extra month is the lunation that ends at the new moon, or else the one that begins there.
 test "a lunation is noted only if it holds one of the table's sunrises" {
   (date, after_sunrise, sankranti_offset, is_noted) =

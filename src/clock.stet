@@ -32,6 +32,14 @@ pub fn rounded(at: Time, precision: Precision) -> Time {
   }
 }
 
+// The precision for two times whose order has to show. It's the wanted one, unless that would make
+// them look equal.
+pub fn to_tell_apart(earlier: Time, later: Time, wanted: Precision) -> Precision {
+  if rounded(earlier, wanted) == rounded(later, wanted) { :seconds } else { wanted }
+}
+
+expect to_tell_apart(30, 89, :minutes) == :seconds and to_tell_apart(29, 30, :minutes) == :minutes
+
 // Such as "06:54:31", or "06:55".
 pub fn time_text(at: Time, precision: Precision) -> Text {
   shown = time.time_of_day(as_if_utc(rounded(at, precision)))

@@ -28,14 +28,14 @@ type Command =
 
 data TableOptions {
   month: Month?,  // print only this month
-  minutes: Bool,  // print times to the nearest minute, as HH:MM
+  minutes: Bool,  // print times as HH:MM, except where a note needs the seconds
 }
 
 data AlmanacOptions {
   starts: Date,               // the official AD date of 1 Baisakh, such as 2025-04-14
   lengths: official.Lengths,  // the twelve months' official lengths, with commas between them
   month: Month?,              // print only this month, counting from Baisakh
-  minutes: Bool,              // print times to the nearest minute, as HH:MM
+  minutes: Bool,              // print times as HH:MM, except where a note needs the seconds
 }
 
 data Years {

@@ -43,6 +43,17 @@ test "a whole year can be printed to the minute" {
   expect output().contains(february_2028_minutes.utf8_lossy())
 }
 
+test "a skip still follows from its times when it begins in the minute of a sunrise" {
+  Env.arguments = ["table", "2025", "--month", "2", "--minutes"]
+  expect main() == 0 and output().ends_with("""
+    Fri 28 Feb  06:29     Krishna 15 Aunsi        27 Feb 09:10     28 Feb 06:29  CHECK
+      Close call: it ends 0m 13s after sunrise, so the tithi may be Shukla 1 Pratipada.
+      Skipped: no sunrise falls in Shukla 1 Pratipada. In doubt: see 28 Feb.
+        sunrise 28 Feb 06:29:14, begins 28 Feb 06:29:27, ends 01 Mar 03:31, sunrise 01 Mar 06:28
+
+    """)
+}
+
 test "next year is the default, by the date in Nepal" {
   (now, year) = each(("2027-12-31T18:14:59Z", 2028), ("2027-12-31T18:15:00Z", 2029))
   Clock.now.answer_next(time.parse(now) else panic("not a time"))

@@ -123,44 +123,47 @@ fn close_call_note(morning: Morning) -> Text {
 fn doubled_note(which: Str, first: Morning, second: Morning, precision: Precision) -> Text {
   proved require first.span.begins <= first.sunrise < second.sunrise < first.span.ends
   claim result.starts_with("  Doubled: ") and result.contains(tithi.name(first.span.tithi))
-  claim every at in [first.span.begins, first.sunrise, second.sunrise, first.span.ends] {
+  spec apart = clock.to_tell_apart(second.sunrise, first.span.ends, precision)
+  claim every at in [first.span.begins, first.sunrise] {
     result.contains(day_and_time_text(at, precision))
   }
 
+  claim every at in [second.sunrise, first.span.ends] {
+    result.contains(day_and_time_text(at, apart))
+  }
+
   span = first.span
+  finer = clock.to_tell_apart(second.sunrise, span.ends, precision)
   "  Doubled: the {which} of two dates with {tithi.name(span.tithi)}.{doubt(first, second)}\n"
-    + evidence(
-      [
-        ("begins", span.begins),
-        ("sunrise", first.sunrise),
-        ("sunrise", second.sunrise),
-        ("ends", span.ends),
-      ],
-      precision,
-    )
+    + evidence([
+      ("begins", span.begins, precision),
+      ("sunrise", first.sunrise, precision),
+      ("sunrise", second.sunrise, finer),
+      ("ends", span.ends, finer),
+    ])
 }
 
 fn skipped_note(span: Span, before: Morning, after: Morning, precision: Precision) -> Text {
   proved require before.sunrise < span.begins < span.ends <= after.sunrise
   claim result.starts_with("  Skipped: ") and result.contains(tithi.name(span.tithi))
-  claim every at in [before.sunrise, span.begins, span.ends, after.sunrise] {
-    result.contains(day_and_time_text(at, precision))
-  }
+  spec apart = clock.to_tell_apart(before.sunrise, span.begins, precision)
+  claim every at in [before.sunrise, span.begins] { result.contains(day_and_time_text(at, apart)) }
+  claim every at in [span.ends, after.sunrise] { result.contains(day_and_time_text(at, precision)) }
 
-  "  Skipped: no sunrise falls in {tithi.name(span.tithi)}.{doubt(before, after)}\n" + evidence(
-    [
-      ("sunrise", before.sunrise),
-      ("begins", span.begins),
-      ("ends", span.ends),
-      ("sunrise", after.sunrise),
-    ],
-    precision,
-  )
+  finer = clock.to_tell_apart(before.sunrise, span.begins, precision)
+  "  Skipped: no sunrise falls in {tithi.name(span.tithi)}.{doubt(before, after)}\n" + evidence([
+    ("sunrise", before.sunrise, finer),
+    ("begins", span.begins, finer),
+    ("ends", span.ends, precision),
+    ("sunrise", after.sunrise, precision),
+  ])
 }
 
 // A note repeats all four of its times, since one of its sunrises may be in another month's table.
-pub fn evidence(events: [(Str, Time)], precision: Precision) -> Text {
-  "    {events.map(((event, at)) => "{event} {day_and_time_text(at, precision)}").join(", ")}\n"
+// Equal times mean that the boundary or sankranti came first. So one that comes just after its
+// sunrise or new moon has to be told apart from it, or the times would contradict the note.
+pub fn evidence(events: [(Str, Time, Precision)]) -> Text {
+  "    {events.map(((event, at, precision)) => "{event} {day_and_time_text(at, precision)}").join(", ")}\n"
 }
 
 // A close call at either sunrise could undo a skip or a doubling.

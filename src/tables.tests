@@ -45,6 +45,33 @@ test "a doubling that began last year shows last year's sunrise" {
   }
 }
 
+test "a skip keeps its seconds only where rounding would put a sunrise in the skipped tithi" {
+  (begins, times) = each(
+    (29, "sunrise 01 Jan 06:00:00, begins 01 Jan 06:00:29, ends 02 Jan 04:14"),
+    (30, "sunrise 01 Jan 06:00, begins 01 Jan 06:01, ends 02 Jan 04:14"),
+    (6390, "sunrise 01 Jan 06:00, begins 01 Jan 07:47, ends 02 Jan 06:00"),  // Ends at 05:59:50
+  )
+
+  with Shop = SteadySky { pace: 150, new_moon: six + begins } {
+    text = entry(days.reckon(0, 0)[0], :minutes)
+    expect text.starts_with("Thu 01 Jan  06:00     Krishna 15 Aunsi ")
+    expect text.ends_with("\n    {times}, sunrise 02 Jan 06:00\n")
+  }
+}
+
+test "a doubling keeps its seconds only where rounding would end it by its second sunrise" {
+  (early, begins, times) = each(
+    (9571, "03:20", "sunrise 02 Jan 06:00:00, ends 02 Jan 06:00:29"),
+    (9570, "03:21", "sunrise 02 Jan 06:00, ends 02 Jan 06:01"),
+    (10, "06:00", "sunrise 02 Jan 06:00, ends 02 Jan 08:40"),
+  )
+
+  with Shop = SteadySky { pace: 125, new_moon: six - early } {
+    text = entry(days.reckon(0, 1)[each(0, 1)], :minutes)
+    expect text.ends_with("\n    begins 01 Jan {begins}, sunrise 01 Jan 06:00, {times}\n")
+  }
+}
+
 test "a month is labeled as a draft, and has a row for each date" {
   (year, month, dates) = each((2028, 2, 29), (2100, 2, 28), (1600, 1, 31), (2399, 12, 31))
   lines = month_table(YearMonth { year, month }, :seconds).lines().map(line => "{line}")
