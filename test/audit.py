@@ -217,10 +217,10 @@ def first_dates(year):
     return [rough_sankranti(12 * year + month).date() + timedelta(year % 3 - 1) for month in range(13)]
 
 
-def read_almanac(year):
+def read_almanac(year, *options):
     firsts = first_dates(year)
     lengths = ",".join(str((after - first).days) for first, after in pairwise(firsts))
-    return finish(start("almanac", year, "--starts", firsts[0], "--lengths", lengths))
+    return finish(start("almanac", year, "--starts", firsts[0], "--lengths", lengths, *options))
 
 
 class Sky:
@@ -290,9 +290,10 @@ def audit_almanacs(rows, almanacs):
             assert printed == expected, (year, printed, expected)
 
 
-with start("compare", "--from", FIRST, "--to", LAST) as comparing, ThreadPoolExecutor(1) as pool:
-    all_almanacs = pool.map(read_almanac, BS_YEARS)
-    all_rows = [row for year in range(FIRST, LAST + 1) for row in read_year(year)]
-    audit_tables(all_rows)
-    audit_comparison(all_rows, finish(comparing))
-    audit_almanacs(all_rows, list(all_almanacs))
+if __name__ == "__main__":
+    with start("compare", "--from", FIRST, "--to", LAST) as comparing, ThreadPoolExecutor(1) as pool:
+        all_almanacs = pool.map(read_almanac, BS_YEARS)
+        all_rows = [row for year in range(FIRST, LAST + 1) for row in read_year(year)]
+        audit_tables(all_rows)
+        audit_comparison(all_rows, finish(comparing))
+        audit_almanacs(all_rows, list(all_almanacs))
