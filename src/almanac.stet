@@ -1,7 +1,7 @@
 // Lays out a Bikram Sambat month's table.
 
 import time { DayNumber }
-import ./clock { Precision, Time, day_and_time_text }
+import ./clock { Precision, Time, day_and_time_text, rounded }
 import ./days { Day }
 import ./lunations { Lunation, NewMoon, are_consecutive }
 import ./official { OfficialMonth }
@@ -163,6 +163,13 @@ fn extra_note(lunation: Lunation, precision: Precision) -> Text {
     result.contains(day_and_time_text(at, apart))
   }
 
+  // As printed, the next sankranti still comes after the closing new moon.
+  claim any shown: Precision {
+    rounded(lunation.closing.at, shown) < rounded(lunation.opening.sun.ends, shown)
+      and result.contains(day_and_time_text(lunation.closing.at, shown))
+      and result.contains(day_and_time_text(lunation.opening.sun.ends, shown))
+  }
+
   sun = lunation.opening.sun
   finer = clock.to_tell_apart(lunation.closing.at, sun.ends, precision)
   "Extra month: no sankranti falls in {lunation.name(1)}.\n" + tables.evidence([
@@ -183,6 +190,13 @@ fn lost_note(lost: SunMonth, lunation: Lunation, precision: Precision) -> Text {
 
   claim every at in [lost.ends, lunation.closing.at] {
     result.contains(day_and_time_text(at, precision))
+  }
+
+  // As printed, the sun's month still begins after the opening new moon.
+  claim any shown: Precision {
+    rounded(lunation.opening.at, shown) < rounded(lost.begins, shown)
+      and result.contains(day_and_time_text(lunation.opening.at, shown))
+      and result.contains(day_and_time_text(lost.begins, shown))
   }
 
   finer = clock.to_tell_apart(lunation.opening.at, lost.begins, precision)

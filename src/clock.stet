@@ -26,15 +26,32 @@ pub type Precision = seconds | minutes
 
 // The time that's printed for `at`.
 pub fn rounded(at: Time, precision: Precision) -> Time {
+  // It's the nearest whole minute, and 30 seconds round up.
+  claim if precision == :minutes {
+    result % 60 == 0 and -30 < result - at <= 30
+  } else {
+    result == at
+  }
+
   match precision {
     :seconds => at
     :minutes => (at + 30).floor_div(minute) * minute
   }
 }
 
+pub proof fn rounding_keeps_order(earlier: Time, later: Time, precision: Precision) {
+  require earlier <= later
+  claim rounded(earlier, precision) <= rounded(later, precision)
+}
+
 // The precision for two times whose order has to show. It's the wanted one, unless that would make
 // them look equal.
 pub fn to_tell_apart(earlier: Time, later: Time, wanted: Precision) -> Precision {
+  claim if earlier < later { rounded(earlier, result) < rounded(later, result) }
+
+  // The seconds are kept only when they have to be.
+  claim result == wanted or (earlier + 30).floor_div(60) == (later + 30).floor_div(60)
+
   if rounded(earlier, wanted) == rounded(later, wanted) { :seconds } else { wanted }
 }
 
@@ -61,6 +78,24 @@ pub fn day_text(at: Time) -> Text {
 
 pub fn day_and_time_text(at: Time, precision: Precision) -> Text {
   "{day_text(rounded(at, precision))} {time_text(at, precision)}"
+}
+
+// To the minute, a time reads just as its rounded second does, date and all, but for the ":00".
+pub proof fn minutes_drop_only_zeros(at: Time) {
+  // This takes in every covered year. The time library clamps those outside 0 to 9999.
+  require at.abs() <= 1000 * 365 * day
+  claim if day_and_time_text(at, :minutes) returns short {
+    if day_and_time_text(rounded(at, :minutes), :seconds) returns full {
+      short.bytes + ":00".bytes == full.bytes
+    }
+  }
+
+  spec whole = rounded(at, :minutes)
+  prove time.time_of_day(as_if_utc(whole)).second == 0
+  prove Int(0).zero_pad(2) == "00"
+  prove if time_text(at, :minutes) returns short {
+    if time_text(whole, :seconds) returns full { short.bytes + ":00".bytes == full.bytes }
+  }
 }
 
 expect day_and_time_text(-1, :seconds) == "31 Dec 23:59:59"

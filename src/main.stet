@@ -61,6 +61,8 @@ fn next_year() -> Year {
 }
 
 fn precision_for(minutes: Bool) -> Precision {
+  claim (result == :minutes) == minutes
+
   if minutes { :minutes } else { :seconds }
 }
 

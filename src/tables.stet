@@ -2,7 +2,7 @@
 
 import time { YearMonth }
 import ./boundaries { Span }
-import ./clock { Precision, Time, day_and_time_text }
+import ./clock { Precision, Time, day_and_time_text, rounded }
 import ./days { Day, Morning }
 import ./tithi
 
@@ -132,6 +132,13 @@ fn doubled_note(which: Str, first: Morning, second: Morning, precision: Precisio
     result.contains(day_and_time_text(at, apart))
   }
 
+  // As printed, the tithi still ends after the second sunrise.
+  claim any shown: Precision {
+    rounded(second.sunrise, shown) < rounded(first.span.ends, shown)
+      and result.contains(day_and_time_text(second.sunrise, shown))
+      and result.contains(day_and_time_text(first.span.ends, shown))
+  }
+
   span = first.span
   finer = clock.to_tell_apart(second.sunrise, span.ends, precision)
   "  Doubled: the {which} of two dates with {tithi.name(span.tithi)}.{doubt(first, second)}\n"
@@ -149,6 +156,13 @@ fn skipped_note(span: Span, before: Morning, after: Morning, precision: Precisio
   spec apart = clock.to_tell_apart(before.sunrise, span.begins, precision)
   claim every at in [before.sunrise, span.begins] { result.contains(day_and_time_text(at, apart)) }
   claim every at in [span.ends, after.sunrise] { result.contains(day_and_time_text(at, precision)) }
+
+  // As printed, the tithi still begins after the first sunrise.
+  claim any shown: Precision {
+    rounded(before.sunrise, shown) < rounded(span.begins, shown)
+      and result.contains(day_and_time_text(before.sunrise, shown))
+      and result.contains(day_and_time_text(span.begins, shown))
+  }
 
   finer = clock.to_tell_apart(before.sunrise, span.begins, precision)
   "  Skipped: no sunrise falls in {tithi.name(span.tithi)}.{doubt(before, after)}\n" + evidence([
