@@ -91,7 +91,6 @@ pub proof fn minutes_drop_only_zeros(at: Time) {
   }
 
   spec whole = rounded(at, :minutes)
-  prove time.time_of_day(as_if_utc(whole)).second == 0
   prove Int(0).zero_pad(2) == "00"
   prove if time_text(at, :minutes) returns short {
     if time_text(whole, :seconds) returns full { short.bytes + ":00".bytes == full.bytes }
