@@ -7,6 +7,7 @@ Build it with `stet build`, which needs a C compiler. Keep tmp/main.foreign besi
 
     tmp/main table                            # next year's twelve tables
     tmp/main table 2028 --month 2             # one month
+    tmp/main table 2028 --minutes             # with times to the nearest minute
     tmp/main almanac 2082 --starts 2025-04-14 --lengths 31,31,32,31,31,31,30,29,30,29,30,30
     tmp/main compare                          # old against new, 1800 to 2199, in about 10 seconds
     tmp/main compare --from 2028 --to 2028
@@ -44,6 +45,23 @@ A Shukla date is named after the sun's month at the new moon before it, and a Kr
 after. A table ends with notes on any extra or lost month, and a CHECK line for each of its lunations'
 new moons that's within 18 hours of a sankranti. NOTES.md has the exact rules.
 
+## Times to the minute
+With `--minutes`, `table` and `almanac` print times of day as HH:MM, in headings, rows and notes.
+`compare` doesn't take it. Times go to the nearest minute, and 30 seconds up, so 31 Dec 23:59:45 is
+01 Jan 00:00. Tithis, lunar months, marks, notes and refusals are still decided by the exact seconds,
+and a close call's gap keeps them.
+
+**About one year in eight has a note in which two times keep their seconds,** because rounding would
+make them contradict it. Here "begins 28 Feb 06:29" would put the sunrise in the skipped tithi:
+
+    Fri 28 Feb  06:29     Krishna 15 Aunsi        27 Feb 09:10     28 Feb 06:29  CHECK
+      Close call: it ends 0m 13s after sunrise, so the tithi may be Shukla 1 Pratipada.
+      Skipped: no sunrise falls in Shukla 1 Pratipada. In doubt: see 28 Feb.
+        sunrise 28 Feb 06:29:14, begins 28 Feb 06:29:27, ends 01 Mar 03:31, sunrise 01 Mar 06:28
+
+So among such a note's four times, equal ones always mean that the boundary or sankranti came first.
+In a row they may not, but the close call below it says which did.
+
 ## Limits
 - **A length that's a day out can go unnoticed,** and so can `--starts`, since the check allows two
   days. Dates then get the wrong day number, or the wrong table. Their tithis and lunar months don't change.
@@ -59,8 +77,8 @@ new moons that's within 18 hours of a sankranti. NOTES.md has the exact rules.
   misses a boundary between its last step and sunrise. It runs in a sandbox, with no access to your
   files or the network.
 - **The new reckoning** asks that module for the astronomy, and solves for each boundary to the
-  second. The seconds are printed so that each decision can be followed, but they're only good to a
-  few minutes.
+  second. Without `--minutes`, the seconds are printed so that each decision can be followed, but
+  they're only good to a few minutes.
 - **The margin of doubt is 15 minutes,** which marks about eight dates a year. It allows about 3
   minutes for the sun and moon, 4 for other definitions of sunrise, and the rest for weather and for
   the earth's uncertain spin in distant years. It's also longer than the old method's step.
@@ -117,6 +135,14 @@ only tested.
   The paragraph begins with its date, is headed UNEXPLAINED just if it is so, and has the date's entry.
 - No table or report is printed until the C module has given its last answer.
 
+**Times to the minute**
+- All of the above holds with `--minutes` too, with each of those times rounded.
+- A time is rounded to the nearest minute, and 30 seconds up, so it's within 30 seconds of the exact one.
+  It's spelled as that minute's first second would be, date included, without the ":00".
+- Rounding never reverses two times. In a note on a skip, a doubling, or an extra or lost month, the
+  boundary or sankranti that has to come after a sunrise or new moon is printed as later than it. Those two
+  keep their seconds only if they'd round to the same minute.
+
 ## What's only tested or checked
 - **The rest of what a row, a note or a difference says is only tested.** That includes how names, dates
   and times are spelled, which label each has, and that there's no needless mark or note. So are the
@@ -131,6 +157,9 @@ only tested.
   sankranti. test/audit.py reads all 799 almanacs, with made-up lengths, and works out every line again
   from `table`'s entries and the headings' sankrantis, estimating those just outside its years. Another
   test checks each of those sankrantis against the ayanamsa's definition.
+- **That `--minutes` changes nothing but the times is only tested,** since that compares two runs. So are
+  its columns, and that no other time keeps its seconds. test/minutes.py rounds all 800 years of tables and
+  799 almanacs by itself, and expects just those lines from `--minutes`.
 - **That the methods agree except at close calls** is checked on every comparison, and tested for all
   800 years. So is the solver's finding every boundary.
 - **The astronomy is only tested,** along with src/shop.c's conversion of its units, against other
