@@ -84,15 +84,16 @@ In a row they may not, but the close call below it says which did.
   the earth's uncertain spin in distant years. It's also longer than the old method's step.
 
 ## What's proved
-These hold whatever the C module answers, whenever the program gets a result. That it gets one is
-only tested.
+The proofs take the C module's sun, moon and sunrise as given, so they don't show that the astronomy is
+right. They hold whenever the program gets a result. That it gets one is only tested, and so is the
+spelling of each name, date and time that's printed.
 
 **The reckoning**
 - Each date gets the tithi whose beginning and end enclose the C module's sunrise for it. So do the
   mornings just before and after a month, which decide what's skipped or doubled at its ends.
-- Each of those boundaries, and a skipped tithi's too, is a second at which the C module's moon has
-  completed the tithi's multiple of twelve degrees on the sun, and hadn't a second earlier. The proof
-  says nothing of where that moon is in between.
+- A tithi, skipped or not, begins and ends in the very second at which the moon's lead on the sun reaches
+  the right multiple of twelve degrees. Nothing is proved of where the sun and moon are between those
+  seconds, or between the sankrantis and new moons below.
 - A tithi counts as skipped just when the next date would otherwise pass over it, and it then lies
   between the two sunrises. It counts as doubled just when it holds both sunrises.
 - A date is a close call just when its tithi begins or ends within 15 minutes of sunrise.
@@ -100,23 +101,24 @@ only tested.
 **The comparison**
 - The centuries hold each date of the years asked for just once, and no other date.
 - Each date's new tithi is set beside the one that the C module's old reckoning gave that same date.
-- The differences are just the dates on which the methods differ about the date's tithi, the next
-  date's, or whether it repeats the one before. That takes in every skip or doubling that either
-  method would note under a date and the other wouldn't, even on the first date.
-- A difference is unexplained unless each old tithi that causes it is the one just across a close
-  call's boundary. The report says that the methods agree, and `compare` returns 0, if none is
-  unexplained. Otherwise it says that they disagree, and returns 1. So after a 0, both methods gave the
-  same tithi to every date that isn't a close call.
-- Each century's counts of dates, close calls, skips and doublings are right.
+- A date is a difference just when the methods differ on its tithi, on the next date's, or on whether it
+  repeats the date before's. That takes in every skip or doubling that only one method has.
+- A difference is explained just when each old tithi behind it is the one across a close call's boundary.
+- If all are explained, the report says that the methods agree, and `compare` returns 0. Both methods then
+  gave the same tithi to every date that isn't a close call. Otherwise it says that they disagree, and
+  returns 1.
+- Each century's dates, close calls, skips and doublings are counted correctly. Printing those counts,
+  and adding up the Total row, is only tested.
 
 **The Bikram Sambat year**
-- Each sankranti is a second at which the C module's sun, less the exact ayanamsa, has reached its
-  month's multiple of 30 degrees, and hadn't a second earlier. Each new moon is such a second for
-  Shukla 1. The proof says nothing of where the sun and moon are in between.
-- The twelve months run on from `--starts` with the given lengths, and no gap or overlap. Once its
-  sankrantis are found, a year is refused just if one of the thirteen first dates is too far from its own.
-- A date's lunar month comes from the lunation that holds its sunrise: the sun's month at the opening
-  new moon for Shukla, and at the closing one for Krishna. It's Adhik just if no sankranti falls in it.
+- Each sankranti is the very second at which the sun, less the ayanamsa, reaches its month's multiple of
+  30 degrees. Each new moon is the very second at which the moon catches up with the sun.
+- The twelve months run on from `--starts` with the given lengths, and no gap or overlap.
+- Once its sankrantis are found, a year is refused just if one of its months, or the next year, would
+  begin more than two days from its sankranti's date.
+- A date's lunar month comes from the lunation, new moon to new moon, that holds its sunrise. A Shukla date
+  takes the sun's month at the first new moon, and a Krishna date at the second. It's Adhik just if no
+  sankranti falls in that lunation.
 - A month counts as lost just when the names would otherwise pass over it, and both its sankrantis then
   lie in that lunation. A new moon is in doubt just when a sankranti is within 18 hours of it.
 
@@ -136,19 +138,22 @@ only tested.
 - No table or report is printed until the C module has given its last answer.
 
 **Times to the minute**
-- All of the above holds with `--minutes` too, with each of those times rounded.
+- With `--minutes`, tables and almanacs have all the entries, marks and notes above. They still go by the
+  exact seconds, so the rounded times may not show why. 24 Mar 2028 has no CHECK for a tithi that begins
+  at 05:48 and a sunrise at 06:03, since they're really 15m 09s apart.
 - A time is rounded to the nearest minute, and 30 seconds up, so it's within 30 seconds of the exact one.
-  It's spelled as that minute's first second would be, date included, without the ":00".
-- Rounding never reverses two times. In a note on a skip, a doubling, or an extra or lost month, the
-  boundary or sankranti that has to come after a sunrise or new moon is printed as later than it. Those two
-  keep their seconds only if they'd round to the same minute.
+  One that rounds up to midnight takes the next date.
+- Rounding never reverses two times, though it can make them equal.
+- A skip or a doubling needs a boundary to come after a sunrise, and an extra or lost month needs a
+  sankranti to come after a new moon. In its note, that boundary or sankranti always has the later time.
+  The two keep their seconds if they'd round to the same minute.
 
 ## What's only tested or checked
-- **The rest of what a row, a note or a difference says is only tested.** That includes how names, dates
-  and times are spelled, which label each has, and that there's no needless mark or note. So are the
-  printed table of totals, reading the command line, the order of `table`'s months and that no other is
-  printed, which month a refusal names, the other exit codes, and that the comparison's 0 or 1 reaches
-  the shell.
+- **The rest of what a row, a note or a difference says is only tested.** That includes a row's date, which
+  label or column each time has, a close call's note, a difference's Old and New lines, and that there's
+  no needless mark or note. So are reading the command line, the order of `table`'s months and that no
+  other is printed, which month a refusal names, the other exit codes, and that the comparison's 0 or 1
+  reaches the shell.
   test/audit.py reads all 800 years of tables, and works out every mark, note, difference and total
   again from the printed times and its own list of names. It has to estimate the two mornings just
   outside those years, which are hours from any boundary.
