@@ -1,11 +1,7 @@
 # Notes
 
 ## Open questions
-- **May `--minutes` drop the seconds even where a note needs them?** Rounded, a note of 28 Feb 2025 would
-  read "sunrise 28 Feb 06:29, begins 28 Feb 06:29". By those times the sunrise falls in the tithi that's
-  said to be skipped, which breaks rule 3. The ticket asks for HH:MM in every note, but doesn't lift rules
-  3 and 9, so two such times keep their seconds (see the last rule below). That's 106 skips and doublings
-  in the 800 years, and no extra or lost month.
+None.
 
 ## Rules that must always hold
 1. Every date gets the tithi that's in effect at its sunrise.
