@@ -206,6 +206,17 @@ test "a misplaced month is named with both dates, even if it wouldn't be printed
   expect has_logged("{first}, more than two days from its sankranti on {sankranti}")
 }
 
+test "a year that hasn't 365 or 366 dates is refused with its total, even for one month" {
+  (line, total) = each(
+    ("2082 {starts} --lengths 29,31,32,31,31,31,30,29,30,29,30,30", 363),
+    ("2082 {starts} --lengths 30,31,32,31,31,31,30,29,30,29,30,30", 364),
+    ("2081 --starts 2024-04-13 --lengths 31,32,31,32,31,30,30,30,29,30,30,31 --month 1", 367),
+  )
+
+  expect run_almanac(line) == 2 and output() == ""
+  expect has_logged("the lengths add up to {total} dates, but a year has 365 or 366")
+}
+
 test "no almanac is printed if the C module's sun stands still"
     with Shop = SteadySky { pace: 150 } {
   expect run_almanac("2082 {starts} {lengths}") == 3 and output() == ""
