@@ -107,6 +107,9 @@ fn print_almanac(year: official.Year, options: AlmanacOptions) {
     }
   }
 
+  // Not even one month is printed of a year that can't exist.
+  claim before io.write_stdout(_) { 365 <= options.lengths.dates.sum() <= 366 }
+
   months = official.months(year, options.starts, options.lengths)
   wanted = months[(options.month else 1) - 1..(options.month else 12)]
   io.write_stdout(almanac.month_tables(wanted, precision_for(options.minutes)).join("\n"))

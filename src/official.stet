@@ -84,6 +84,7 @@ pub fn months(year: Year, starts: Date, lengths: Lengths) -> List<OfficialMonth>
     }
   }
 
+  claim if succeeds { 365 <= result[11].last - result[0].first + 1 <= 366 }
   claim if succeeds {
     any sankrantis.from_baisakh(ad) returned times {
       ad == year - 57 and every i, listed in result { times.get(i) == listed.sankranti }
