@@ -21,6 +21,7 @@ None.
     its table.
 11. With `--minutes`, every date has the same tithi, lunar month, mark and notes as without it.
 12. No printed time is more than 30 seconds from the exact one.
+13. No almanac is printed, in whole or in part, for a year that doesn't have 365 or 366 dates.
 
 ## Other rules
 - A tithi that begins in the very second of sunrise is the date's tithi. One that ends then is not.
@@ -48,6 +49,7 @@ None.
   within 18 hours of it, inclusive. Both lists are in order of time.
 - `almanac` refuses a year in which any month's first date, or next year's 1 Baisakh, is more than two
   days from its sankranti's date, even with `--month`. It names the first such month, with both dates.
+  Only if there's none does it refuse lengths that don't add up to 365 or 366, and it gives their total.
 - `--lengths` is twelve numbers from 29 to 32, with commas and nothing else between them.
 - `--minutes` rounds to the nearest minute, and 30 seconds up. A time that rounds up to midnight takes
   the next date. Refusals still go by, and name, a sankranti's exact date.

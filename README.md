@@ -30,7 +30,8 @@ be found, and with 101 and a stack trace if the C module crashes or gives an imp
 ## The Bikram Sambat year
 `almanac` prints Baisakh to Chaitra of a year from 1657 to 2455, or one of them with `--month N`. Give
 it the official AD date of 1 Baisakh and the twelve months' lengths. It refuses them, with exit code 2,
-if a month or the next year would begin more than two days from its sankranti's date.
+if a month or the next year would begin more than two days from its sankranti's date, or else if the
+lengths don't add up to 365 or 366.
 
 Each date has the entry that `table` gives it, with its day number and lunar month added:
 
@@ -63,8 +64,9 @@ So among such a note's four times, equal ones always mean that the boundary or s
 In a row they may not, but the close call below it says which did.
 
 ## Limits
-- **A length that's a day out can go unnoticed,** and so can `--starts`, since the check allows two
-  days. Dates then get the wrong day number, or the wrong table. Their tithis and lunar months don't change.
+- **A month can begin two days from its sankranti's date unnoticed,** through a wrong `--starts` or wrong
+  lengths that still add up to 365 or 366. So **last year's lengths will nearly always be accepted.**
+  Dates then get the wrong day number, or the wrong table. Their tithis and lunar months don't change.
 - **The sun and moon are the observed ones.** A calendar that's reckoned by the Surya Siddhanta can put a
   tithi's boundary hours from ours, which the 15-minute margin doesn't cover, and a sankranti many hours.
 - **There's no second astronomy.** An answer from the C module that's wrong but possible isn't caught,
@@ -115,7 +117,8 @@ spelling of each name, date and time that's printed.
   30 degrees. Each new moon is the very second at which the moon catches up with the sun.
 - The twelve months run on from `--starts` with the given lengths, and no gap or overlap.
 - Once its sankrantis are found, a year is refused just if one of its months, or the next year, would
-  begin more than two days from its sankranti's date.
+  begin more than two days from its sankranti's date, or else if the lengths don't add up to 365 or 366.
+- Nothing is printed of a year that hasn't 365 or 366 dates, even with `--month`.
 - A date's lunar month comes from the lunation, new moon to new moon, that holds its sunrise. A Shukla date
   takes the sun's month at the first new moon, and a Krishna date at the second. It's Adhik just if no
   sankranti falls in that lunation.

@@ -4,7 +4,7 @@ import time { Date, YearMonth }
 import ./almanac
 import ./boundaries { NoBoundary }
 import ./clock { Precision }
-import ./official { Misplaced }
+import ./official { Misplaced, WrongTotal }
 import ./report { Report, agree_in_years }
 import ./sankrantis { NoSankranti }
 import ./shop { Shop }
@@ -153,6 +153,7 @@ fn main() -> u8 {
     match e {
       cli.Error(usage) => cli.report(usage)
       Misplaced(wrong) => io.report(2, "lunar-days: {wrong}. Check YEAR, --starts and --lengths")
+      WrongTotal(wrong) => io.report(2, "lunar-days: {wrong}. Check --lengths")
       NoSankranti(lost) => io.report(
         3,
         "lunar-days: the C module's sun reaches no sankranti near {clock.date(lost.after)}",

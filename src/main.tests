@@ -192,6 +192,7 @@ test "a wrong almanac command line is refused, with what's wrong" {
 }
 
 test "a misplaced month is named with both dates, even if it wouldn't be printed" {
+  // The last year's total is wrong too.
   (line, first, sankranti) = each(
     ("2083 {starts} {lengths}", "1 Baisakh 2083 would be 2025-04-14", "2026-04-14"),
     ("2083 {starts} {lengths} --minutes", "1 Baisakh 2083 would be 2025-04-14", "2026-04-14"),

@@ -46,6 +46,15 @@ pub Misplaced is Shown {
   }
 }
 
+// The lengths add up to a year that can't exist.
+pub data WrongTotal { dates: Int }
+
+pub WrongTotal is Shown {
+  fn text(self) -> LogLine {
+    "the lengths add up to {@dates} dates, but a year has 365 or 366"
+  }
+}
+
 // Whether a time is on this date, or on one of the two dates either side of it.
 spec fn is_within_two_days(number: Int, at: Int) -> Bool {
   (number - 2) * 86_400 <= at < (number + 3) * 86_400
@@ -92,9 +101,15 @@ pub fn months(year: Year, starts: Date, lengths: Lengths) -> List<OfficialMonth>
   }
 
   // Once its sankrantis are found, a year is refused just if one of the thirteen dates is
-  // misplaced.
+  // misplaced, or else if its total is wrong.
   claim every sankrantis.from_baisakh(_) returned times {
-    succeeds == every i, at in times { is_within_two_days(date_after(i, starts, lengths), at) }
+    if not every i, at in times { is_within_two_days(date_after(i, starts, lengths), at) } {
+      fails Misplaced { .. }
+    } else if not 365 <= lengths.dates.sum() <= 366 {
+      fails WrongTotal { dates } and dates == lengths.dates.sum()
+    } else {
+      succeeds
+    }
   }
 
   times = sankrantis.from_baisakh(year - 57)
@@ -109,6 +124,10 @@ pub fn months(year: Year, starts: Date, lengths: Lengths) -> List<OfficialMonth>
     first += length
   }
 
-  check_start(year + 1, 1, first, times[12])  // Nothing else would notice a wrong Chaitra.
+  check_start(year + 1, 1, first, times[12])
+
+  // This comes last, since a misplaced month says more about which length is wrong.
+  total = lengths.dates.sum()
+  if total is not 365 | 366 { fail WrongTotal { dates: total } }
   found
 }

@@ -54,11 +54,24 @@ test "only the first month that's misplaced is named" {
 
 test "next year's 1 Baisakh has to be near its sankranti too" {
   starts = date("2025-04-14")
-  expect months(2082, starts, lengths_of("31,31,32,31,31,31,30,29,30,29,30,32")) succeeds
+  day_late = date("2025-04-15")
+  expect months(2082, day_late, lengths_of("30,31,32,31,31,31,30,29,30,29,30,32")) succeeds
   expect months(2082, starts, lengths_of("31,31,32,31,31,31,30,29,30,29,31,32")) fails Misplaced {
     year: 2083,
     month: 1,
     first: date("2026-04-17"),
     sankranti: date("2026-04-14"),
+  }
+}
+
+test "a year whose months are all near their sankrantis still needs 365 or 366 dates" {
+  (baisakh, chaitra) = (each(29..33), each(29..33))
+  starts = date("2025-04-{45 - baisakh}")  // So Jestha always begins on 15 May.
+  lengths = lengths_of("{baisakh},31,32,31,31,31,30,29,30,29,30,{chaitra}")
+  total = baisakh + 304 + chaitra
+  if total == 365 or total == 366 {
+    expect months(2082, starts, lengths) succeeds
+  } else {
+    expect months(2082, starts, lengths) fails WrongTotal { dates: total }
   }
 }
