@@ -163,6 +163,36 @@ test "--minutes rounds the times in an almanac's heading, rows and notes" {
   expect run_almanac(line) == 0 and output() == expected.utf8_lossy()
 }
 
+const bhadra_2085: [u8] = embed "golden/bhadra-2085.txt"  // A full moon before sunrise
+const baisakh_2081_minutes: [u8] = embed "golden/baisakh-2081-minutes.txt"  // And one after it
+const baisakh_2132: [u8] = embed "golden/baisakh-2132.txt"  // A new moon on the last date
+const asar_2026: [u8] = embed "golden/asar-2026.txt"  // And one on the first
+const shrawan_2126: [u8] = embed "golden/shrawan-2126.txt"  // A full moon in an extra month
+
+test "a close call names the other lunar month, just if the date would have one" {
+  (line, expected) = each(
+    (
+      "2085 --starts 2028-04-14 --lengths 30,32,32,31,31,30,30,30,29,30,29,31 --month 5",
+      bhadra_2085,
+    ),
+    (
+      "2081 --starts 2024-04-13 --lengths 31,32,31,32,31,30,30,30,29,30,29,31 --month 1 --minutes",
+      baisakh_2081_minutes,
+    ),
+    (
+      "2132 --starts 2075-04-15 --lengths 31,31,32,31,31,31,30,29,29,30,30,30 --month 1",
+      baisakh_2132,
+    ),
+    ("2026 --starts 1969-04-13 --lengths 31,32,31,32,31,30,30,30,29,29,30,31 --month 3", asar_2026),
+    (
+      "2126 --starts 2069-04-14 --lengths 31,31,32,32,31,30,30,29,30,29,30,30 --month 4",
+      shrawan_2126,
+    ),
+  )
+
+  expect run_almanac(line) == 0 and output() == expected.utf8_lossy()
+}
+
 test "an almanac year is its twelve months, with a blank line between them" {
   year = "2082 {starts} {lengths} {each("", "--minutes")}"
   var tables_alone = List<Text>()
