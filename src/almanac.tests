@@ -99,3 +99,37 @@ test "a lunation is noted only if it holds one of the table's sunrises" {
     expect text.contains("Extra month") == is_noted and text.contains("Adhik") == is_noted
   }
 }
+
+// January's table under this sky, from one date's row on.
+fn lines_from(date: DayNumber, sky: TurningSky) -> List<Text> {
+  with Shop = sky {
+    lines = month_table(january, :seconds).lines().map(line => "{line}")
+    number = "{date + 1}  ".pad_start(4)
+    lines[(lines.find_where(line => line.starts_with(number)) else panic("no such row"))..]
+  }
+}
+
+fn lunar_month_in(row: Str) -> Str { row[26..41].trim() }
+
+test "a close call names the month that the date gets if its sunrise crosses the boundary" {
+  // The lunation is ordinary, extra, just after an extra one, loses a month, or is just after that.
+  (long, short) = (31 * clock.day, 29 * clock.day)
+  (month, after_new_moon) =
+    each((long, 10 * clock.day), (long, -1), (long, 1), (short, 1), (short, -1))
+
+  date = each(0, 14, 29)
+  after_sunrise = each(-901, -900, 0, 1, 900, 901)
+  boundary = 6 * clock.hour + after_sunrise
+  new_moon = date * clock.day + boundary - each(0..30) * helpers.lunation / 30
+  sky = TurningSky { month, sankranti: new_moon + after_new_moon, new_moon }
+  crossed = TurningSky { ..sky, sun_rises: boundary + if after_sunrise > 0 { 60 } else { -60 } }
+
+  (lines, crossed_lines) = (lines_from(date, sky), lines_from(date, crossed))
+  other = lunar_month_in(crossed_lines[0])
+  if after_sunrise.abs() <= 900 and other != lunar_month_in(lines[0]) {
+    expect lines[1].starts_with("  Close call: ")
+    expect lines.get(2) == "  The lunar month would then be {other}."
+  } else {
+    expect not lines.first_items(3).any(line => line.contains("would then be"))
+  }
+}

@@ -38,7 +38,12 @@ pub SteadySky is Shop {
 
 // A sky with Baisakh's sankranti and a new moon at chosen times. Each of the sun's months lasts
 // `month` seconds, and each lunation 29 and a half days.
-pub data TurningSky { month: Int, sankranti: Time, new_moon: Time = 0 }
+pub data TurningSky {
+  month: Int,
+  sankranti: Time,
+  new_moon: Time = 0,
+  sun_rises: SunriseTime = 6 * clock.hour,
+}
 
 pub const lunation = 29 * clock.day + 12 * clock.hour
 
@@ -50,6 +55,6 @@ pub TurningSky is Shop {
     Longitudes { sun: sun.floor_mod(360_000_000), moon: moon.floor_mod(360_000_000) }
   }
 
-  fn sunrise(self, _day: DayNumber) -> SunriseTime { 6 * clock.hour }
+  fn sunrise(self, _day: DayNumber) -> SunriseTime { @sun_rises }
   fn old_tithis(self, _first: DayNumber, _count: Size) -> List<Tithi> { panic("not needed") }
 }

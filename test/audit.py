@@ -250,6 +250,16 @@ class Sky:
         first, last = map(self.sun_month, self.lunation(row))
         return "Adhik " * (first == last) + BS_MONTHS[(first if row.tithi <= 15 else last) % 12]
 
+    def other_month_note(self, row):
+        for boundary, by in (row.begins, -1), (row.ends, 1):
+            if abs(boundary - row.sunrise) <= MARGIN:
+                crossed = row._replace(sunrise=boundary + by * MARGIN, tithi=shift(row.tithi, by))
+                own, other = self.lunar_month(row), self.lunar_month(crossed)
+                changes_between = {30, 1} if "Adhik" in own + other else {15, 16}
+                assert (own != other) == ({row.tithi, crossed.tithi} == changes_between), row
+                if own != other:
+                    yield f"  The lunar month would then be {other}."
+
     def notes(self, rows):
         lunations = sorted(set(map(self.lunation, rows)))
         for lunation in lunations:
@@ -278,7 +288,7 @@ def expected_almanac(year, rows, sky):
         for number, row in enumerate(held, 1):
             weekday, day, time, rest = re.fullmatch(r"(\S+) (.{6})  (\S+)  (.*)", row.entry[0]).groups()
             yield f"{number:2}  {weekday} {day}  {time}  {sky.lunar_month(row):15}{rest}"
-            yield from row.entry[1:]
+            yield from [*row.entry[1:2], *sky.other_month_note(row), *row.entry[2:]]
         yield from sky.notes(held)
         yield ""
 
