@@ -1,7 +1,12 @@
 # Notes
 
 ## Open questions
-None.
+- **Does rule 10 cover the month in "The lunar month would then be …"?** It's taken to mean each date's own
+  month, since the notes at a table's end are to stay as they are. On a first or last date, the other
+  month can rest on a doubtful new moon whose CHECK line is only in the table before or after. So
+  19 Oct 2180, as the last date of Asoj 2237, "would then be Asoj", but the next new moon is 15 hours from a
+  sankranti, and only Kartik's table says so. The date itself has CHECK. At most seven dates in the 800
+  years can name such a month, and none from 1899 to 2074 AD.
 
 ## Rules that must always hold
 1. Every date gets the tithi that's in effect at its sunrise.
@@ -14,7 +19,7 @@ None.
 6. Every table says that it's a draft, to be checked against the official calendar.
 7. An impossible answer from the C module, or a crash, stops the program before it prints anything.
 8. In `almanac`, every date of the year appears once, in order, with just the tithi, times, mark and
-   notes that `table` gives it.
+   notes that `table` gives it. The only note that's added is rule 14's.
 9. Every extra or lost month is pointed out, and follows from the new moon and sankranti times that
    are printed beside it.
 10. A lunar month's name that rests on a sankranti within 18 hours of a new moon is always marked in
@@ -22,6 +27,8 @@ None.
 11. With `--minutes`, every date has the same tithi, lunar month, mark and notes as without it.
 12. No printed time is more than 30 seconds from the exact one.
 13. No almanac is printed, in whole or in part, for a year that doesn't have 365 or 366 dates.
+14. In an almanac, a close call that could change a date's lunar month always names the other month,
+    and no other close call does.
 
 ## Other rules
 - A tithi that begins in the very second of sunrise is the date's tithi. One that ends then is not.
@@ -44,6 +51,8 @@ None.
   lunation, and a Krishna date at the one that ends it. The official lengths never affect these names.
 - A lunation with no sankranti is an extra month, and both its halves are "Adhik". One with two loses
   the month that the first of them begins.
+- The other month is the one that the date would have if its sunrise fell just across the close call's
+  boundary. It's named straight after the "Close call" line, and "Adhik" counts as part of a name.
 - An almanac table ends with the extra and lost months among the lunations that hold any of its sunrises.
   Then each new moon that begins or ends one of those lunations gets one CHECK line if a sankranti is
   within 18 hours of it, inclusive. Both lists are in order of time.

@@ -46,6 +46,13 @@ A Shukla date is named after the sun's month at the new moon before it, and a Kr
 after. A table ends with notes on any extra or lost month, and a CHECK line for each of its lunations'
 new moons that's within 18 hours of a sankranti. NOTES.md has the exact rules.
 
+If a close call's other tithi would put the date in another lunar month, `almanac` adds a line to say so.
+That's at a full moon, unless it's within an extra month, and at a new moon that begins or ends one:
+
+    19  Mon 04 Sep  05:44:00  Asoj           Krishna 1 Pratipada     04 Sep 05:32:42  05 Sep 07:59:41  CHECK
+      Close call: it begins 11m 18s before sunrise, so the tithi may be Shukla 15 Purnima.
+      The lunar month would then be Bhadra.
+
 ## Times to the minute
 With `--minutes`, `table` and `almanac` print times of day as HH:MM, in headings, rows and notes.
 `compare` doesn't take it. Times go to the nearest minute, and 30 seconds up, so 31 Dec 23:59:45 is
@@ -132,7 +139,9 @@ spelling of each name, date and time that's printed.
   a close call, and a note for each skip or doubling that has the tithi and the four times that show it.
 - `almanac` prints the tables of just the months that were asked for, once and in order. Each has the
   draft label, its sankranti, and an entry for each of its dates, once and in order. That's an entry as
-  above, with only the day number and the lunar month added.
+  above, with only the day number, the lunar month and any line on the other month added.
+- That line follows a close call's note just when the tithi across the boundary, in the lunation that holds
+  its nearest second, has another lunar month than the date's. It names that month.
 - An almanac's table ends with a note for each extra or lost month among its sunrises' lunations, which
   has the name and the four times that show it. Then each of their new moons that's in doubt has one
   CHECK line, with both times. Nothing else follows the entries.
@@ -165,6 +174,9 @@ spelling of each name, date and time that's printed.
   sankranti. test/audit.py reads all 799 almanacs, with made-up lengths, and works out every line again
   from `table`'s entries and the headings' sankrantis, estimating those just outside its years. Another
   test checks each of those sankrantis against the ayanamsa's definition.
+- **That a lunation begins in the same second as its Shukla 1 is only tested,** for the same reason. A close
+  call at a new moon relies on that to name the other month. The audit checks every close call, and another
+  test moves a sunrise across each boundary, to see which month the date then gets.
 - **That `--minutes` changes nothing but the times is only tested,** since that compares two runs. So are
   its columns, and that no other time keeps its seconds. test/minutes.py rounds all 800 years of tables and
   799 almanacs by itself, and expects just those lines from `--minutes`.

@@ -2,7 +2,7 @@
 
 import time { DayNumber }
 import ./clock { Precision, Time, day_and_time_text, rounded }
-import ./days { Day }
+import ./days { Day, Morning }
 import ./lunations { Lunation, NewMoon, are_consecutive }
 import ./official { OfficialMonth }
 import ./sankrantis { SunMonth }
@@ -29,20 +29,24 @@ fn month_table(month: OfficialMonth, precision: Precision) -> Text {
   // sunrises.
   claim if succeeds {
     any days.reckon(first, last) returned dates {
-      first == month.first and last == month.last and any lunations.over(from, to) returned held {
-        dates.first()?.today.sunrise == from
-          and dates.last()?.today.sunrise == to
+      first == month.first and last == month.last and any lunations.over(from, to) returned nearby {
+        (earliest, latest) = (dates[0].today.sunrise, dates[dates.size - 1].today.sunrise)
+        from < earliest
+          and latest < to
           and result.bytes
             == heading(month, precision).bytes
-              + entries(dates, held, precision).bytes
-              + notes(held, precision).bytes
+              + entries(dates, nearby, precision).bytes
+              + notes(lunations.narrow(nearby, earliest, latest), precision).bytes
       }
     }
   }
 
   dates = days.reckon(month.first, month.last)
-  held = lunations.over(dates[0].today.sunrise, dates[dates.size - 1].today.sunrise)
-  heading(month, precision) + entries(dates, held, precision) + notes(held, precision)
+
+  // A close call on the first or last date may name a lunation that holds none of the sunrises.
+  nearby = lunations.over(dates[0].yesterday.sunrise, dates[dates.size - 1].tomorrow.sunrise)
+  held = lunations.narrow(nearby, dates[0].today.sunrise, dates[dates.size - 1].today.sunrise)
+  heading(month, precision) + entries(dates, nearby, precision) + notes(held, precision)
 }
 
 fn heading(month: OfficialMonth, precision: Precision) -> Text {
@@ -78,30 +82,43 @@ fn add_columns(text: Str, number: Str, lunar_month: Str) -> Text {
     + text[tables.before_tithi..]
 }
 
-fn entries(dates: [Day], held: [Lunation], precision: Precision) -> Text {
+fn entries(dates: [Day], nearby: [Lunation], precision: Precision) -> Text {
   // Each date has its entry, once and in order, and they're numbered from 1.
   claim result.bytes
-    == range_list(0, dates.size).flat_map(i => entry(i + 1, dates[i], held, precision).bytes)
+    == range_list(0, dates.size).flat_map(i => entry(i + 1, dates[i], nearby, precision).bytes)
 
   var text = ""
-  for at, day in dates { text.add(entry(at + 1, day, held, precision)) }
+  for at, day in dates { text.add(entry(at + 1, day, nearby, precision)) }
 
   text
 }
 
-fn entry(number: Int, day: Day, held: [Lunation], precision: Precision) -> Text {
-  claim any lunation in held {
-    lunation.opening.at <= day.today.sunrise < lunation.closing.at
-      and result == add_columns(
-        tables.entry(day, precision),
-        "{number}",
-        lunation.name(day.today.span.tithi),
-      )
+fn entry(number: Int, day: Day, nearby: [Lunation], precision: Precision) -> Text {
+  // It has both parts of the date's entry in `table`, and only the other month's note between them.
+  spec name = lunations.name_at(nearby, day.today.sunrise, day.today.span.tithi)
+  claim result.bytes
+    == add_columns(tables.row_and_close_call(day.today, precision), "{number}", name).bytes
+      + other_month_note(day.today, name, nearby).bytes
+      + tables.skips_and_doublings(day, precision).bytes
+
+  lunar_month = lunations.name_at(nearby, day.today.sunrise, day.today.tithi())
+  add_columns(tables.row_and_close_call(day.today, precision), "{number}", lunar_month)
+    + other_month_note(day.today, lunar_month, nearby)
+    + tables.skips_and_doublings(day, precision)
+}
+
+// An editor who corrects a close call's tithi may have to correct its lunar month too.
+fn other_month_note(morning: Morning, lunar_month: Str, nearby: [Lunation]) -> Text {
+  claim if morning.is_close_call() {
+    name = lunations.name_at(nearby, morning.rival_time(), morning.rival())
+    if name == lunar_month { result.is_empty() } else { result.ends_with(" be {name}.\n") }
+  } else {
+    result.is_empty()
   }
 
-  lunation = held.first_where(each => each.holds(day.today.sunrise))
-    else panic("a sunrise is in none of its month's lunations")
-  add_columns(tables.entry(day, precision), "{number}", lunation.name(day.today.tithi()))
+  if not morning.is_close_call() { return "" }
+  other = lunations.name_at(nearby, morning.rival_time(), morning.rival())
+  if other == lunar_month { "" } else { "  The lunar month would then be {other}.\n" }
 }
 
 // The notes at the end of a table, on the lunations that hold its sunrises.

@@ -96,7 +96,8 @@ test "a lunation is noted only if it holds one of the table's sunrises" {
     new_moon,
   } {
     text = month_table(january, :seconds)
-    expect text.contains("Extra month") == is_noted and text.contains("Adhik") == is_noted
+    expect text.contains("Extra month") == is_noted and text.contains("  Adhik") == is_noted
+    expect text.contains("would then be Adhik") == not is_noted
   }
 }
 
@@ -113,7 +114,7 @@ fn lunar_month_in(row: Str) -> Str { row[26..41].trim() }
 
 test "a close call names the month that the date gets if its sunrise crosses the boundary" {
   // The lunation is ordinary, extra, just after an extra one, loses a month, or is just after that.
-  (long, short) = (31 * clock.day, 29 * clock.day)
+  (long, short) = (31 * clock.day, 29 * clock.day + 6 * clock.hour)
   (month, after_new_moon) =
     each((long, 10 * clock.day), (long, -1), (long, 1), (short, 1), (short, -1))
 

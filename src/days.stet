@@ -28,7 +28,18 @@ pub fn Morning.nearest_boundary(self) -> Time {
 
 // The tithi on the other side of that boundary.
 pub fn Morning.rival(self) -> Tithi {
+  claim if @sunrise - @span.begins <= 900 { result % 30 + 1 == @span.tithi }
+  claim if @span.ends - @sunrise <= 900 { result == @span.tithi % 30 + 1 }
+
   if @nearest_boundary() <= @sunrise { tithi.previous(@tithi()) } else { tithi.next(@tithi()) }
+}
+
+// That tithi's nearest second to sunrise.
+pub fn Morning.rival_time(self) -> Time {
+  claim if @sunrise - @span.begins <= 900 { result == @span.begins - 1 }
+  claim if @span.ends - @sunrise <= 900 { result == @span.ends }
+
+  if @nearest_boundary() <= @sunrise { @span.begins - 1 } else { @span.ends }
 }
 
 pub fn Morning.is_close_call(self) -> Bool {

@@ -133,16 +133,18 @@ pub spec fn are_consecutive(held: [Lunation]) -> Bool {
   every i in 1..held.size { held[i].opening == held[i - 1].closing }
 }
 
+// Whether these run from the lunation that holds `from` to the one that holds `to`.
+spec fn run_over(held: [Lunation], from: Int, to: Int) -> Bool {
+  held.size > 0
+    and held[0].opening.at <= from < held[0].closing.at
+    and held[held.size - 1].opening.at <= to < held[held.size - 1].closing.at
+    and are_consecutive(held)
+}
+
 // Lists the lunations from the one that holds `from` to the one that holds `to`.
 pub fn over(from: Time, to: Time) -> List<Lunation> {
   require from <= to
-  claim if succeeds {
-    result.size > 0
-      and result[0].opening.at <= from < result[0].closing.at
-      and result[result.size - 1].opening.at <= to < result[result.size - 1].closing.at
-  }
-
-  claim if succeeds { are_consecutive(result) }
+  claim if succeeds { run_over(result, from, to) }
   claim if succeeds {
     every lunation in result { is_solved(lunation.opening) and is_solved(lunation.closing) }
   }
@@ -158,4 +160,26 @@ pub fn over(from: Time, to: Time) -> List<Lunation> {
   moons = match_new_moons(sankrantis.months_over(times[0], times[times.size - 1]), times)
   prove every moon in moons { is_solved(moon) }
   List.filled_by(moons.size - 1, i => Lunation { opening: moons[i], closing: moons[i + 1] })
+}
+
+// Keeps the lunations from the one that holds `from` to the one that holds `to`.
+pub fn narrow(found: [Lunation], from: Time, to: Time) -> [Lunation] {
+  proved require are_consecutive(found)
+  require from <= to
+  claim run_over(result, from, to) and every lunation in result { found.has(lunation) }
+
+  found[position(found, from)..position(found, to) + 1]
+}
+
+// The lunar month of a tithi that's in effect at this time.
+pub fn name_at(found: [Lunation], at: Time, current: Tithi) -> Text {
+  claim any lunation in found {
+    lunation.opening.at <= at < lunation.closing.at and result == lunation.name(current)
+  }
+
+  found[position(found, at)].name(current)
+}
+
+fn position(found: [Lunation], at: Time) -> Size {
+  found.find_where(each => each.holds(at)) else panic("a time is in none of the lunations")
 }

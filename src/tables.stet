@@ -67,6 +67,8 @@ fn columns(date: Str, sunrise: Str, name: Str, begins: Str, ends: Str) -> Text {
 
 // A date's row, and the notes below it.
 pub fn entry(day: Day, precision: Precision) -> Text {
+  claim result.bytes
+    == row_and_close_call(day.today, precision).bytes + skips_and_doublings(day, precision).bytes
   claim result.starts_with(row(day.today, precision))
   claim if day.today.is_close_call() { result.contains("  CHECK\n") }
 
@@ -83,9 +85,20 @@ pub fn entry(day: Day, precision: Precision) -> Text {
     result.contains(doubled_note("second", day.yesterday, day.today, precision))
   }
 
+  row_and_close_call(day.today, precision) + skips_and_doublings(day, precision)
+}
+
+pub fn row_and_close_call(morning: Morning, precision: Precision) -> Text {
+  claim if morning.is_close_call() { result.ends_with(close_call_note(morning)) }
+
+  var text = row(morning, precision)
+  text.add(if morning.is_close_call() { "  CHECK\n{close_call_note(morning)}" } else { "\n" })
+  text
+}
+
+pub fn skips_and_doublings(day: Day, precision: Precision) -> Text {
   today = day.today
-  var text = row(today, precision)
-  text.add(if today.is_close_call() { "  CHECK\n{close_call_note(today)}" } else { "\n" })
+  var text = ""
   if day.is_second_of_two() {
     text.add(doubled_note("second", day.yesterday, today, precision))
   }
