@@ -103,6 +103,16 @@ test "years that are backward or aren't covered are refused" {
   expect main() == 2 and output() == ""
 }
 
+test "a year that's beyond the other's default is refused with that default" {
+  (option, year, message) = each(
+    ("--from", "2200", "--from is after --to, which is 2199 by default"),
+    ("--to", "1700", "--to is before --from, which is 1800 by default"),
+  )
+
+  Env.arguments = ["compare", option, year]
+  expect main() == 2 and output() == "" and has_logged(message)
+}
+
 test "a comparison doesn't take --minutes" {
   Env.arguments = ["compare", "--from", "2028", "--to", "2028", "--minutes"]
   expect main() == 2 and output() == "" and has_logged("unknown option --minutes")
