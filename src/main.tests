@@ -113,6 +113,20 @@ test "a year that's beyond the other's default is refused with that default" {
   expect main() == 2 and output() == "" and has_logged(message)
 }
 
+test "backward years are refused, and a default is named just if it was taken" (a: Year, b: Year) {
+  given: (Year?, Year?) = each((a, b), (a, none), (none, b))
+  (from, to) = given
+  if (from else 1800) <= (to else 2199) { return }
+
+  Env.arguments = ["compare"]
+  if from is some(year) { Env.arguments.push("--from={year}") }
+  if to is some(year) { Env.arguments.push("--to={year}") }
+  expect main() == 2 and output() == ""
+  expect has_logged("1800 by default") == (from is none)
+  expect has_logged("2199 by default") == (to is none)
+  expect has_logged("--from is after --to (see --help)") == (from is not none and to is not none)
+}
+
 test "a comparison doesn't take --minutes" {
   Env.arguments = ["compare", "--from", "2028", "--to", "2028", "--minutes"]
   expect main() == 2 and output() == "" and has_logged("unknown option --minutes")
