@@ -36,6 +36,7 @@
 - A skipped tithi is noted under the date on which it begins, and a doubled one under both its dates.
 - A skip or a doubling is "in doubt" if either of its two sunrises is a close call.
 - "Next year" goes by the date in Nepal.
+- If `compare` refuses backward years and one of them wasn't given, it names that year as the default.
 - A close call only explains a difference if the old method chose the tithi just across that boundary.
 - One missed boundary is listed under each date whose entry it changes: its own, the one before, and
   the one after if they share a tithi. Which years are compared has no effect on whether a date is listed.

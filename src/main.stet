@@ -38,10 +38,11 @@ data AlmanacOptions {
   minutes: Bool,              // print times as HH:MM, except where a note needs the seconds
 }
 
+// These are optional so that a refusal can tell a default from a year that was given.
 data Years {
-  from: Year = 1800,  // the first year
-  to: Year = 2199,    // the last year
-} where from <= to, "--from is after --to"
+  from: Year?,  // the first year (1800 by default)
+  to: Year?,    // the last year (2199 by default)
+}
 
 Command is cli.Cli
 Years is cli.Cli { from as "--from YEAR", to as "--to YEAR" }
@@ -58,6 +59,18 @@ type Month = Int where 1 <= it <= 12
 fn next_year() -> Year {
   year = clock.date(clock.from_moment(Clock.now())).year + 1
   Year.of(year) else fail cli.invalid("lunar-days", "next year, {year}, isn't from 1600 to 2399 AD")
+}
+
+fn Years.first_and_last(self) -> (Year, Year) {
+  claim succeeds == ((@from else 1800) <= (@to else 2199))
+
+  (first, last) = (@from else 1800, @to else 2199)
+  if first <= last { return (first, last) }
+  fail cli.invalid("lunar-days", match (@from, @to) {
+    (none, _) => "--to is before --from, which is {first} by default"
+    (_, none) => "--from is after --to, which is {last} by default"
+    else => "--from is after --to"
+  })
 }
 
 fn precision_for(minutes: Bool) -> Precision {
@@ -119,16 +132,17 @@ fn print_almanac(year: official.Year, options: AlmanacOptions) {
 fn print_comparison(years: Years) -> u8 {
   claim if succeeds {
     any Report.new(first, last) returned made {
-      first == years.from
-        and last == years.to
+      first == (years.from else 1800)
+        and last == (years.to else 2199)
         and io.printed() == made.text().bytes
         and result == if made.methods_agree() { 0 } else { 1 }
     }
   }
 
-  claim if succeeds and result == 0 { agree_in_years(years.from, years.to) }
+  claim if succeeds and result == 0 { agree_in_years(years.from else 1800, years.to else 2199) }
 
-  report = Report(years.from, years.to)
+  (from, to) = years.first_and_last()
+  report = Report(from, to)
   io.write_stdout(report.text())
   if report.methods_agree() { return 0 }
   io.report(1, "lunar-days: the methods disagree where no close call explains it")

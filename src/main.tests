@@ -297,3 +297,13 @@ test "the help for table and almanac tells of --minutes" {
 
   panic("not the help: {help}")
 }
+
+test "the help for compare gives its default years" {
+  wanted = each("the first year (1800 by default)", "the last year (2199 by default)")
+  help = cli.parse<Command>("lunar-days", ["compare", "--help"]) catch e {
+    expect e.help.any(line => "{line}".ends_with(wanted))
+    return
+  }
+
+  panic("not the help: {help}")
+}
