@@ -1,13 +1,5 @@
 # Notes
 
-## Open questions
-- **Does rule 10 cover the month in "The lunar month would then be …"?** It's taken to mean each date's own
-  month, since the notes at a table's end are to stay as they are. On a first or last date, the other
-  month can rest on a doubtful new moon whose CHECK line is only in the table before or after. So
-  19 Oct 2180, as the last date of Asoj 2237, "would then be Asoj", but the next new moon is 15 hours from a
-  sankranti, and only Kartik's table says so. The date itself has CHECK. At most seven dates in the 800
-  years can name such a month, and none from 1899 to 2074 AD.
-
 ## Rules that must always hold
 1. Every date gets the tithi that's in effect at its sunrise.
 2. A tithi ends when the moon has gained another twelve degrees on the sun, and the next one begins
@@ -22,8 +14,8 @@
    notes that `table` gives it. The only note that's added is rule 14's.
 9. Every extra or lost month is pointed out, and follows from the new moon and sankranti times that
    are printed beside it.
-10. A lunar month's name that rests on a sankranti within 18 hours of a new moon is always marked in
-    its table.
+10. If a date's own lunar month rests on a sankranti within 18 hours of a new moon, that's always
+    marked in its table.
 11. With `--minutes`, every date has the same tithi, lunar month, mark and notes as without it.
 12. No printed time is more than 30 seconds from the exact one.
 13. No almanac is printed, in whole or in part, for a year that doesn't have 365 or 366 dates.

@@ -74,6 +74,10 @@ In a row they may not, but the close call below it says which did.
 - **A month can begin two days from its sankranti's date unnoticed,** through a wrong `--starts` or wrong
   lengths that still add up to 365 or 366. So **last year's lengths will nearly always be accepted.**
   Dates then get the wrong day number, or the wrong table. Their tithis and lunar months don't change.
+- **"CHECK the lunar months" covers each date's own month, and not the one in "would then be".** On a
+  table's first or last date, that other month can rest on a doubtful new moon whose CHECK line is only
+  in the table before or after. The date itself has CHECK. At most seven dates in the 800 years can name
+  such a month, and none from 1899 to 2074 AD.
 - **The sun and moon are the observed ones.** A calendar that's reckoned by the Surya Siddhanta can put a
   tithi's boundary hours from ours, which the 15-minute margin doesn't cover, and a sankranti many hours.
 - **There's no second astronomy.** An answer from the C module that's wrong but possible isn't caught,
