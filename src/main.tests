@@ -37,6 +37,30 @@ test "a table's times are rounded just if --minutes is given" {
   expect main() == 0 and output() == expected.utf8_lossy()
 }
 
+const september_2046: [u8] = embed "golden/september-2046.txt"
+const february_2025_minutes: [u8] = embed "golden/february-2025-minutes.txt"
+const july_2024_minutes: [u8] = embed "golden/july-2024-minutes.txt"
+const compare_1899_1900: [u8] = embed "golden/compare-1899-1900.txt"
+const compare_1876: [u8] = embed "golden/compare-1876.txt"
+
+test "a command prints just what the shop expects" {
+  (line, expected) = each(
+    ("table 2046 --month 9", september_2046),
+    ("table 2025 --month 2 --minutes", february_2025_minutes),
+    ("table 2024 --month 7 --minutes", july_2024_minutes),
+    ("compare --from 1899 --to 1900", compare_1899_1900),
+    ("compare --from 1876 --to 1876", compare_1876),
+  )
+
+  Env.arguments = line.words().map(word => "{word}")
+  expect main() == 0 and output() == expected.utf8_lossy()
+}
+
+test "a year that isn't covered is refused with the range" {
+  Env.arguments = ["table", "2400"]
+  expect main() == 2 and output() == "" and has_logged("must be from 1600 to 2399 AD")
+}
+
 test "a whole year can be printed to the minute" {
   Env.arguments = ["table", "2028", "--minutes"]
   expect main() == 0 and titles().size == 12
@@ -246,7 +270,7 @@ test "a wrong almanac command line is refused, with what's wrong" {
 }
 
 test "a misplaced month is named with both dates, even if it wouldn't be printed" {
-  // The last year's total is wrong too.
+  // The last two years' totals are wrong too.
   (line, first, sankranti) = each(
     ("2083 {starts} {lengths}", "1 Baisakh 2083 would be 2025-04-14", "2026-04-14"),
     ("2083 {starts} {lengths} --minutes", "1 Baisakh 2083 would be 2025-04-14", "2026-04-14"),
@@ -254,6 +278,11 @@ test "a misplaced month is named with both dates, even if it wouldn't be printed
       "2082 {starts} --lengths 31,31,32,31,32,32,31,29,30,29,30,30 --month 1",
       "1 Kartik 2082 would be 2025-10-20",
       "2025-10-17",
+    ),
+    (
+      "2082 {starts} --lengths 31,31,32,31,31,31,30,29,30,29,31,32 --month 1",
+      "1 Baisakh 2083 would be 2026-04-17",
+      "2026-04-14",
     ),
   )
 
