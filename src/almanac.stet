@@ -1,8 +1,9 @@
 // Lays out a Bikram Sambat month's table.
 
 import time { DayNumber }
-import ./clock { Precision, Time, day_and_time_text, rounded }
+import ./clock { Precision, day_and_time_text }
 import ./days { Day, Morning }
+import ./evidence
 import ./lunations { Lunation, NewMoon, are_consecutive }
 import ./official { OfficialMonth }
 import ./sankrantis { SunMonth }
@@ -171,60 +172,20 @@ fn month_note(lunation: Lunation, precision: Precision) -> Text {
 fn extra_note(lunation: Lunation, precision: Precision) -> Text {
   proved require lunation.is_extra()
   claim result.starts_with("Extra month: ") and result.contains(lunation.name(1))
-  spec apart = clock.to_tell_apart(lunation.closing.at, lunation.opening.sun.ends, precision)
-  claim every at in [lunation.opening.sun.begins, lunation.opening.at] {
-    result.contains(day_and_time_text(at, precision))
-  }
+  claim result.ends_with(evidence.of_month(lunation.opening.sun, lunation, precision))
 
-  claim every at in [lunation.closing.at, lunation.opening.sun.ends] {
-    result.contains(day_and_time_text(at, apart))
-  }
-
-  // As printed, the next sankranti still comes after the closing new moon.
-  claim any shown: Precision {
-    rounded(lunation.closing.at, shown) < rounded(lunation.opening.sun.ends, shown)
-      and result.contains(day_and_time_text(lunation.closing.at, shown))
-      and result.contains(day_and_time_text(lunation.opening.sun.ends, shown))
-  }
-
-  sun = lunation.opening.sun
-  finer = clock.to_tell_apart(lunation.closing.at, sun.ends, precision)
-  "Extra month: no sankranti falls in {lunation.name(1)}.\n" + tables.evidence([
-    ("sankranti", sun.begins, precision),
-    ("new moon", lunation.opening.at, precision),
-    ("new moon", lunation.closing.at, finer),
-    ("sankranti", sun.ends, finer),
-  ])
+  "Extra month: no sankranti falls in {lunation.name(1)}.\n"
+    + evidence.of_month(lunation.opening.sun, lunation, precision)
 }
 
 fn lost_note(lost: SunMonth, lunation: Lunation, precision: Precision) -> Text {
   proved require lunation.opening.at < lost.begins < lost.ends <= lunation.closing.at
   claim result.starts_with("Lost month: ") and result.contains(sankrantis.name(lost.month))
-  spec apart = clock.to_tell_apart(lunation.opening.at, lost.begins, precision)
-  claim every at in [lunation.opening.at, lost.begins] {
-    result.contains(day_and_time_text(at, apart))
-  }
+  claim result.ends_with(evidence.of_month(lost, lunation, precision))
 
-  claim every at in [lost.ends, lunation.closing.at] {
-    result.contains(day_and_time_text(at, precision))
-  }
-
-  // As printed, the sun's month still begins after the opening new moon.
-  claim any shown: Precision {
-    rounded(lunation.opening.at, shown) < rounded(lost.begins, shown)
-      and result.contains(day_and_time_text(lunation.opening.at, shown))
-      and result.contains(day_and_time_text(lost.begins, shown))
-  }
-
-  finer = clock.to_tell_apart(lunation.opening.at, lost.begins, precision)
   statement = "Lost month: no new moon falls in the sun's {sankrantis.name(lost.month)}.\n"
   prove statement.contains(sankrantis.name(lost.month))
-  statement + tables.evidence([
-    ("new moon", lunation.opening.at, finer),
-    ("sankranti", lost.begins, finer),
-    ("sankranti", lost.ends, precision),
-    ("new moon", lunation.closing.at, precision),
-  ])
+  statement + evidence.of_month(lost, lunation, precision)
 }
 
 fn check_note(moon: NewMoon, precision: Precision) -> Text {

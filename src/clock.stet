@@ -44,19 +44,6 @@ pub proof fn rounding_keeps_order(earlier: Time, later: Time, precision: Precisi
   claim rounded(earlier, precision) <= rounded(later, precision)
 }
 
-// The precision for two times whose order has to show. It's the wanted one, unless that would make
-// them look equal.
-pub fn to_tell_apart(earlier: Time, later: Time, wanted: Precision) -> Precision {
-  claim if earlier < later { rounded(earlier, result) < rounded(later, result) }
-
-  // The seconds are kept only when they have to be.
-  claim result == wanted or (earlier + 30).floor_div(60) == (later + 30).floor_div(60)
-
-  if rounded(earlier, wanted) == rounded(later, wanted) { :seconds } else { wanted }
-}
-
-expect to_tell_apart(30, 89, :minutes) == :seconds and to_tell_apart(29, 30, :minutes) == :minutes
-
 // Such as "06:54:31", or "06:55".
 pub fn time_text(at: Time, precision: Precision) -> Text {
   shown = time.time_of_day(as_if_utc(rounded(at, precision)))

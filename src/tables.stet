@@ -2,8 +2,9 @@
 
 import time { YearMonth }
 import ./boundaries { Span }
-import ./clock { Precision, Time, day_and_time_text, rounded }
+import ./clock { Precision, day_and_time_text }
 import ./days { Day, Morning }
+import ./evidence
 import ./tithi
 
 // The lines below the title of everything that's printed.
@@ -136,61 +137,19 @@ fn close_call_note(morning: Morning) -> Text {
 fn doubled_note(which: Str, first: Morning, second: Morning, precision: Precision) -> Text {
   proved require first.span.begins <= first.sunrise < second.sunrise < first.span.ends
   claim result.starts_with("  Doubled: ") and result.contains(tithi.name(first.span.tithi))
-  spec apart = clock.to_tell_apart(second.sunrise, first.span.ends, precision)
-  claim every at in [first.span.begins, first.sunrise] {
-    result.contains(day_and_time_text(at, precision))
-  }
+  claim result.ends_with(evidence.of_tithi(first.span, first.sunrise, second.sunrise, precision))
 
-  claim every at in [second.sunrise, first.span.ends] {
-    result.contains(day_and_time_text(at, apart))
-  }
-
-  // As printed, the tithi still ends after the second sunrise.
-  claim any shown: Precision {
-    rounded(second.sunrise, shown) < rounded(first.span.ends, shown)
-      and result.contains(day_and_time_text(second.sunrise, shown))
-      and result.contains(day_and_time_text(first.span.ends, shown))
-  }
-
-  span = first.span
-  finer = clock.to_tell_apart(second.sunrise, span.ends, precision)
-  "  Doubled: the {which} of two dates with {tithi.name(span.tithi)}.{doubt(first, second)}\n"
-    + evidence([
-      ("begins", span.begins, precision),
-      ("sunrise", first.sunrise, precision),
-      ("sunrise", second.sunrise, finer),
-      ("ends", span.ends, finer),
-    ])
+  "  Doubled: the {which} of two dates with {tithi.name(first.tithi())}.{doubt(first, second)}\n"
+    + evidence.of_tithi(first.span, first.sunrise, second.sunrise, precision)
 }
 
 fn skipped_note(span: Span, before: Morning, after: Morning, precision: Precision) -> Text {
   proved require before.sunrise < span.begins < span.ends <= after.sunrise
   claim result.starts_with("  Skipped: ") and result.contains(tithi.name(span.tithi))
-  spec apart = clock.to_tell_apart(before.sunrise, span.begins, precision)
-  claim every at in [before.sunrise, span.begins] { result.contains(day_and_time_text(at, apart)) }
-  claim every at in [span.ends, after.sunrise] { result.contains(day_and_time_text(at, precision)) }
+  claim result.ends_with(evidence.of_tithi(span, before.sunrise, after.sunrise, precision))
 
-  // As printed, the tithi still begins after the first sunrise.
-  claim any shown: Precision {
-    rounded(before.sunrise, shown) < rounded(span.begins, shown)
-      and result.contains(day_and_time_text(before.sunrise, shown))
-      and result.contains(day_and_time_text(span.begins, shown))
-  }
-
-  finer = clock.to_tell_apart(before.sunrise, span.begins, precision)
-  "  Skipped: no sunrise falls in {tithi.name(span.tithi)}.{doubt(before, after)}\n" + evidence([
-    ("sunrise", before.sunrise, finer),
-    ("begins", span.begins, finer),
-    ("ends", span.ends, precision),
-    ("sunrise", after.sunrise, precision),
-  ])
-}
-
-// A note repeats all four of its times, since one of its sunrises may be in another month's table.
-// Equal times mean that the boundary or sankranti came first. So one that comes just after its
-// sunrise or new moon has to be told apart from it, or the times would contradict the note.
-pub fn evidence(events: [(Str, Time, Precision)]) -> Text {
-  "    {events.map(((event, at, precision)) => "{event} {day_and_time_text(at, precision)}").join(", ")}\n"
+  "  Skipped: no sunrise falls in {tithi.name(span.tithi)}.{doubt(before, after)}\n"
+    + evidence.of_tithi(span, before.sunrise, after.sunrise, precision)
 }
 
 // A close call at either sunrise could undo a skip or a doubling.
