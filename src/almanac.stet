@@ -111,14 +111,16 @@ fn entry(number: Int, day: Day, nearby: [Lunation], precision: Precision) -> Tex
 // An editor who corrects a close call's tithi may have to correct its lunar month too.
 fn other_month_note(morning: Morning, lunar_month: Str, nearby: [Lunation]) -> Text {
   claim if morning.is_close_call() {
-    name = lunations.name_at(nearby, morning.rival_time(), morning.rival())
+    across = morning.nearest_boundary()
+    name = lunations.name_at(nearby, across.rival_time, across.rival)
     if name == lunar_month { result.is_empty() } else { result.ends_with(" be {name}.\n") }
   } else {
     result.is_empty()
   }
 
   if not morning.is_close_call() { return "" }
-  other = lunations.name_at(nearby, morning.rival_time(), morning.rival())
+  boundary = morning.nearest_boundary()
+  other = lunations.name_at(nearby, boundary.rival_time, boundary.rival)
   if other == lunar_month { "" } else { "  The lunar month would then be {other}.\n" }
 }
 

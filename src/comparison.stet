@@ -77,7 +77,8 @@ spec fn is_within_doubt(old_tithi: Int, morning: Morning) -> Bool {
 pub fn is_acceptable(old_tithi: Tithi, morning: Morning) -> Bool {
   claim result == is_within_doubt(old_tithi, morning)
 
-  old_tithi == morning.tithi() or (morning.is_close_call() and old_tithi == morning.rival())
+  old_tithi == morning.tithi()
+    or (morning.is_close_call() and old_tithi == morning.nearest_boundary().rival)
 }
 
 pub fn Pair.is_unexplained(self) -> Bool {

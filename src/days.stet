@@ -18,28 +18,31 @@ Morning is Equal
 
 pub fn Morning.tithi(self) -> Tithi { @span.tithi }
 
+// A close call's note prints these names.
+pub type End = begins | ends
+
+// One end of a morning's tithi. `rival` is the tithi on its other side, and `rival_time` is that
+// tithi's nearest second to sunrise.
+pub data Boundary { end: End, at: Time, rival: Tithi, rival_time: Time }
+
 // Whichever end of the tithi is nearer to sunrise.
-pub fn Morning.nearest_boundary(self) -> Time {
-  claim result == @span.begins or result == @span.ends
-  claim (result - @sunrise).abs() == min(@sunrise - @span.begins, @span.ends - @sunrise)
+pub fn Morning.nearest_boundary(self) -> Boundary {
+  claim result.at == if result.end == :begins { @span.begins } else { @span.ends }
+  claim (result.at - @sunrise).abs() == min(@sunrise - @span.begins, @span.ends - @sunrise)
+  claim if @sunrise - @span.begins <= 900 {
+    result.rival % 30 + 1 == @span.tithi and result.rival_time == @span.begins - 1
+  }
 
-  if @sunrise - @span.begins <= @span.ends - @sunrise { @span.begins } else { @span.ends }
-}
+  claim if @span.ends - @sunrise <= 900 {
+    result.rival == @span.tithi % 30 + 1 and result.rival_time == @span.ends
+  }
 
-// The tithi on the other side of that boundary.
-pub fn Morning.rival(self) -> Tithi {
-  claim if @sunrise - @span.begins <= 900 { result % 30 + 1 == @span.tithi }
-  claim if @span.ends - @sunrise <= 900 { result == @span.tithi % 30 + 1 }
-
-  if @nearest_boundary() <= @sunrise { tithi.previous(@tithi()) } else { tithi.next(@tithi()) }
-}
-
-// That tithi's nearest second to sunrise.
-pub fn Morning.rival_time(self) -> Time {
-  claim if @sunrise - @span.begins <= 900 { result == @span.begins - 1 }
-  claim if @span.ends - @sunrise <= 900 { result == @span.ends }
-
-  if @nearest_boundary() <= @sunrise { @span.begins - 1 } else { @span.ends }
+  (begins, ends) = (@span.begins, @span.ends)
+  if @sunrise - begins <= ends - @sunrise {
+    Boundary { end: :begins, at: begins, rival: tithi.previous(@tithi()), rival_time: begins - 1 }
+  } else {
+    Boundary { end: :ends, at: ends, rival: tithi.next(@tithi()), rival_time: ends }
+  }
 }
 
 pub fn Morning.is_close_call(self) -> Bool {
@@ -48,7 +51,7 @@ pub fn Morning.is_close_call(self) -> Bool {
   // An unmarked date keeps its tithi even if the times are wrong by a quarter of an hour.
   claim every error in -900..=900 { result or @span.begins <= @sunrise + error < @span.ends }
 
-  (@nearest_boundary() - @sunrise).abs() <= margin
+  (@nearest_boundary().at - @sunrise).abs() <= margin
 }
 
 // Whether `second` has the same tithi as `first`, or the next, or the next but one.

@@ -64,7 +64,8 @@ test "a boundary is a close call up to fifteen minutes either side of sunrise" {
 
   with Shop = SteadySky { pace: 150, new_moon: six + after_sunrise } {
     morning = reckon(0, 0)[0].today
-    expect morning.nearest_boundary() == six + after_sunrise
-    expect morning.is_close_call() == is_close and morning.rival() == rival
+    boundary = morning.nearest_boundary()
+    expect boundary.at == six + after_sunrise
+    expect morning.is_close_call() == is_close and boundary.rival == rival
   }
 }

@@ -225,7 +225,7 @@ fn cause(pair: Pair) -> Text {
     pair.day.yesterday
   }
 
-  offset = clock.offset_text(morning.nearest_boundary(), morning.sunrise)
+  offset = clock.offset_text(morning.nearest_boundary().at, morning.sunrise)
   "close call, with a boundary {offset} sunrise {clock.day_and_time_text(morning.sunrise, :seconds)}"
 }
 

@@ -129,9 +129,9 @@ fn row(morning: Morning, precision: Precision) -> Text {
 
 fn close_call_note(morning: Morning) -> Text {
   boundary = morning.nearest_boundary()
-  event = if boundary == morning.span.begins { "begins" } else { "ends" }
-  offset = clock.offset_text(boundary, morning.sunrise)
-  "  Close call: it {event} {offset} sunrise, so the tithi may be {tithi.name(morning.rival())}.\n"
+  offset = clock.offset_text(boundary.at, morning.sunrise)
+  "  Close call: it {boundary.end.name} {offset} sunrise, "
+    + "so the tithi may be {tithi.name(boundary.rival)}.\n"
 }
 
 fn doubled_note(which: Str, first: Morning, second: Morning, precision: Precision) -> Text {
