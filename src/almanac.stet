@@ -7,7 +7,7 @@ import ./evidence
 import ./lunations { Lunation, NewMoon, are_consecutive }
 import ./official { OfficialMonth }
 import ./sankrantis { SunMonth }
-import ./tables
+import ./tables { Row }
 
 // Whether this is the table that was drafted for a month.
 spec fn is_table_of(month: OfficialMonth, text: Text, precision: Precision) -> Bool {
@@ -59,8 +59,7 @@ fn heading(month: OfficialMonth, precision: Precision) -> Text {
     Lunar days for {title} ({date_text(month.first)} to {date_text(month.last)} AD)
     {tables.preamble()}Sankranti: {day_and_time_text(month.sankranti, precision)}
 
-    {add_columns(tables.column_titles(), "BS", "Lunar month")}
-
+    {row_text("BS", "Lunar month", tables.column_titles())}
     """
 }
 
@@ -70,17 +69,16 @@ fn date_text(number: DayNumber) -> Text {
   "{clock.day_text(at)} {clock.date(at).year}"
 }
 
-// Adds the almanac's two columns to the first line of something that `table` prints.
-fn add_columns(text: Str, number: Str, lunar_month: Str) -> Text {
+// An almanac has two more columns than `table` does.
+fn row_text(number: Str, lunar_month: Str, row: Row) -> Text {
   // Nothing that `table` says is lost or changed.
   claim result.bytes
     == "{number.pad_start(2)}  ".bytes
-      + text.bytes[..22]
+      + row.date_and_sunrise.bytes
       + lunar_month.pad_end(15).bytes
-      + text.bytes[22..]
+      + row.tithi_and_times.bytes
 
-  "{number.pad_start(2)}  {text[..tables.before_tithi]}{lunar_month.pad_end(15)}"
-    + text[tables.before_tithi..]
+  "{number.pad_start(2)}  {row.date_and_sunrise}{lunar_month.pad_end(15)}{row.tithi_and_times}"
 }
 
 fn entries(dates: [Day], nearby: [Lunation], precision: Precision) -> Text {
@@ -95,15 +93,17 @@ fn entries(dates: [Day], nearby: [Lunation], precision: Precision) -> Text {
 }
 
 fn entry(number: Int, day: Day, nearby: [Lunation], precision: Precision) -> Text {
-  // It has both parts of the date's entry in `table`, and only the other month's note between them.
+  // It has every part of the date's entry in `table`, and no note but the other month's is added.
   spec name = lunations.name_at(nearby, day.today.sunrise, day.today.span.tithi)
   claim result.bytes
-    == add_columns(tables.row_and_close_call(day.today, precision), "{number}", name).bytes
+    == row_text("{number}", name, tables.row(day.today, precision)).bytes
+      + tables.close_call_note(day.today).bytes
       + other_month_note(day.today, name, nearby).bytes
       + tables.skips_and_doublings(day, precision).bytes
 
   lunar_month = lunations.name_at(nearby, day.today.sunrise, day.today.tithi())
-  add_columns(tables.row_and_close_call(day.today, precision), "{number}", lunar_month)
+  row_text("{number}", lunar_month, tables.row(day.today, precision))
+    + tables.close_call_note(day.today)
     + other_month_note(day.today, lunar_month, nearby)
     + tables.skips_and_doublings(day, precision)
 }

@@ -46,32 +46,36 @@ fn heading(month: YearMonth) -> Text {
   """
     Lunar days for {time.month_names[month.month - 1]} {month.year} AD
     {preamble()}
-    {column_titles()}
-
+    {column_titles().text()}
     """
 }
 
-pub fn column_titles() -> Text {
+// A line of a table, with its newline. An almanac has its lunar month between the two halves.
+pub data Row { date_and_sunrise: Text, tithi_and_times: Text }
+
+pub fn Row.text(self) -> Text { @date_and_sunrise + @tithi_and_times }
+
+pub fn column_titles() -> Row {
   columns("Date", "Sunrise", "Tithi at sunrise", "Begins", "Ends")
 }
 
-const date_width = 12
-const sunrise_width = 10
-pub const before_tithi = date_width + sunrise_width
+fn columns(date: Str, sunrise: Str, name: Str, begins: Str, ends: Str, mark: Str = "") -> Row {
+  claim result.date_and_sunrise.contains(sunrise)
+  claim result.tithi_and_times.contains(name) and result.tithi_and_times.contains(begins)
 
-fn columns(date: Str, sunrise: Str, name: Str, begins: Str, ends: Str) -> Text {
-  claim result.contains(sunrise) and result.contains(name) and result.contains(begins)
-
-  "{date.pad_end(date_width)}{sunrise.pad_end(sunrise_width)}"
-    + "{name.pad_end(24)}{begins.pad_end(17)}{ends}"
+  Row {
+    date_and_sunrise: "{date.pad_end(12)}{sunrise.pad_end(10)}",
+    tithi_and_times: "{name.pad_end(24)}{begins.pad_end(17)}{ends}{mark}\n",
+  }
 }
 
 // A date's row, and the notes below it.
 pub fn entry(day: Day, precision: Precision) -> Text {
   claim result.bytes
-    == row_and_close_call(day.today, precision).bytes + skips_and_doublings(day, precision).bytes
-  claim result.starts_with(row(day.today, precision))
-  claim if day.today.is_close_call() { result.contains("  CHECK\n") }
+    == row(day.today, precision).date_and_sunrise.bytes
+      + row(day.today, precision).tithi_and_times.bytes
+      + close_call_note(day.today).bytes
+      + skips_and_doublings(day, precision).bytes
 
   // A tithi that's passed over or repeated is always pointed out, with the mornings that show it.
   claim if day.skipped() is some(span) {
@@ -86,15 +90,40 @@ pub fn entry(day: Day, precision: Precision) -> Text {
     result.contains(doubled_note("second", day.yesterday, day.today, precision))
   }
 
-  row_and_close_call(day.today, precision) + skips_and_doublings(day, precision)
+  row(day.today, precision).text()
+    + close_call_note(day.today)
+    + skips_and_doublings(day, precision)
 }
 
-pub fn row_and_close_call(morning: Morning, precision: Precision) -> Text {
-  claim if morning.is_close_call() { result.ends_with(close_call_note(morning)) }
+pub fn row(morning: Morning, precision: Precision) -> Row {
+  claim result.date_and_sunrise.contains(clock.time_text(morning.sunrise, precision))
+  claim result.tithi_and_times.contains(tithi.name(morning.span.tithi))
+  claim result.tithi_and_times.contains(day_and_time_text(morning.span.begins, precision))
 
-  var text = row(morning, precision)
-  text.add(if morning.is_close_call() { "  CHECK\n{close_call_note(morning)}" } else { "\n" })
-  text
+  // The last time is followed by CHECK just if the date is a close call.
+  claim result.tithi_and_times.bytes.ends_with(
+    day_and_time_text(morning.span.ends, precision).bytes
+      + if morning.is_close_call() { "  CHECK\n".bytes } else { "\n".bytes }
+  )
+
+  columns(
+    "{clock.weekday_text(morning.sunrise)} {clock.day_text(morning.sunrise)}",
+    clock.time_text(morning.sunrise, precision),
+    tithi.name(morning.tithi()),
+    day_and_time_text(morning.span.begins, precision),
+    day_and_time_text(morning.span.ends, precision),
+    mark: if morning.is_close_call() { "  CHECK" } else { "" },
+  )
+}
+
+pub fn close_call_note(morning: Morning) -> Text {
+  claim result.is_empty() != morning.is_close_call()
+
+  if not morning.is_close_call() { return "" }
+  boundary = morning.nearest_boundary()
+  offset = clock.offset_text(boundary.at, morning.sunrise)
+  "  Close call: it {boundary.end.name} {offset} sunrise, "
+    + "so the tithi may be {tithi.name(boundary.rival)}.\n"
 }
 
 pub fn skips_and_doublings(day: Day, precision: Precision) -> Text {
@@ -110,28 +139,6 @@ pub fn skips_and_doublings(day: Day, precision: Precision) -> Text {
 
   if day.skipped() is some(span) { text.add(skipped_note(span, today, day.tomorrow, precision)) }
   text
-}
-
-fn row(morning: Morning, precision: Precision) -> Text {
-  claim result.contains(tithi.name(morning.span.tithi))
-  claim result.contains(clock.time_text(morning.sunrise, precision))
-  claim result.contains(day_and_time_text(morning.span.begins, precision))
-  claim result.ends_with(day_and_time_text(morning.span.ends, precision))
-
-  columns(
-    "{clock.weekday_text(morning.sunrise)} {clock.day_text(morning.sunrise)}",
-    clock.time_text(morning.sunrise, precision),
-    tithi.name(morning.tithi()),
-    day_and_time_text(morning.span.begins, precision),
-    day_and_time_text(morning.span.ends, precision),
-  )
-}
-
-fn close_call_note(morning: Morning) -> Text {
-  boundary = morning.nearest_boundary()
-  offset = clock.offset_text(boundary.at, morning.sunrise)
-  "  Close call: it {boundary.end.name} {offset} sunrise, "
-    + "so the tithi may be {tithi.name(boundary.rival)}.\n"
 }
 
 fn doubled_note(which: Str, first: Morning, second: Morning, precision: Precision) -> Text {
