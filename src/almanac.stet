@@ -44,10 +44,11 @@ fn month_table(month: OfficialMonth, precision: Precision) -> Text {
 
   dates = days.reckon(month.first, month.last)
 
-  // A close call on the first or last date may name a lunation that holds none of the sunrises.
+  // The `noted` lunations hold the table's sunrises. The `nearby` ones may be more, since a close
+  // call on the first or last date can name a lunation that holds none of them.
   nearby = lunations.over(dates[0].yesterday.sunrise, dates[dates.size - 1].tomorrow.sunrise)
-  held = lunations.narrow(nearby, dates[0].today.sunrise, dates[dates.size - 1].today.sunrise)
-  heading(month, precision) + entries(dates, nearby, precision) + notes(held, precision)
+  noted = lunations.narrow(nearby, dates[0].today.sunrise, dates[dates.size - 1].today.sunrise)
+  heading(month, precision) + entries(dates, nearby, precision) + notes(noted, precision)
 }
 
 fn heading(month: OfficialMonth, precision: Precision) -> Text {
@@ -125,35 +126,35 @@ fn other_month_note(morning: Morning, lunar_month: Str, nearby: [Lunation]) -> T
 }
 
 // The notes at the end of a table, on the lunations that hold its sunrises.
-fn notes(held: [Lunation], precision: Precision) -> Text {
+fn notes(noted: [Lunation], precision: Precision) -> Text {
   claim result.bytes
-    == held.flat_map(each => month_note(each, precision).bytes)
-      + check_note(held[0].opening, precision).bytes
-      + held.flat_map(each => check_note(each.closing, precision).bytes)
+    == noted.flat_map(each => month_note(each, precision).bytes)
+      + check_note(noted[0].opening, precision).bytes
+      + noted.flat_map(each => check_note(each.closing, precision).bytes)
 
   // A name rests on both of its lunation's new moons, so neither goes unchecked.
-  claim if are_consecutive(held) {
-    every lunation in held {
+  claim if are_consecutive(noted) {
+    every lunation in noted {
       result.contains(check_note(lunation.opening, precision))
         and result.contains(check_note(lunation.closing, precision))
     }
   }
 
   var text = ""
-  for at, lunation in held {
-    invariant text.bytes == held[..at].flat_map(each => month_note(each, precision).bytes)
+  for at, lunation in noted {
+    invariant text.bytes == noted[..at].flat_map(each => month_note(each, precision).bytes)
 
     text.add(month_note(lunation, precision))
   }
 
   // Each later lunation opens with the new moon that closed the one before.
-  text.add(check_note(held[0].opening, precision))
+  text.add(check_note(noted[0].opening, precision))
   spec before = text.bytes
-  for at, lunation in held {
+  for at, lunation in noted {
     invariant text.bytes
-      == before + held[..at].flat_map(each => check_note(each.closing, precision).bytes)
-    invariant text.contains(check_note(held[0].opening, precision))
-    invariant every i in 0..at { text.contains(check_note(held[i].closing, precision)) }
+      == before + noted[..at].flat_map(each => check_note(each.closing, precision).bytes)
+    invariant text.contains(check_note(noted[0].opening, precision))
+    invariant every i in 0..at { text.contains(check_note(noted[i].closing, precision)) }
 
     text.add(check_note(lunation.closing, precision))
   }

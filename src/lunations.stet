@@ -129,16 +129,16 @@ spec fn is_solved(moon: NewMoon) -> Bool {
 }
 
 // Whether each lunation opens with the new moon that closed the one before.
-pub spec fn are_consecutive(held: [Lunation]) -> Bool {
-  every i in 1..held.size { held[i].opening == held[i - 1].closing }
+pub spec fn are_consecutive(lunations: [Lunation]) -> Bool {
+  every i in 1..lunations.size { lunations[i].opening == lunations[i - 1].closing }
 }
 
 // Whether these run from the lunation that holds `from` to the one that holds `to`.
-spec fn run_over(held: [Lunation], from: Int, to: Int) -> Bool {
-  held.size > 0
-    and held[0].opening.at <= from < held[0].closing.at
-    and held[held.size - 1].opening.at <= to < held[held.size - 1].closing.at
-    and are_consecutive(held)
+spec fn run_over(lunations: [Lunation], from: Int, to: Int) -> Bool {
+  lunations.size > 0
+    and lunations[0].opening.at <= from < lunations[0].closing.at
+    and lunations[lunations.size - 1].opening.at <= to < lunations[lunations.size - 1].closing.at
+    and are_consecutive(lunations)
 }
 
 // Lists the lunations from the one that holds `from` to the one that holds `to`.
@@ -163,23 +163,23 @@ pub fn over(from: Time, to: Time) -> List<Lunation> {
 }
 
 // Keeps the lunations from the one that holds `from` to the one that holds `to`.
-pub fn narrow(found: [Lunation], from: Time, to: Time) -> [Lunation] {
-  proved require are_consecutive(found)
+pub fn narrow(lunations: [Lunation], from: Time, to: Time) -> [Lunation] {
+  proved require are_consecutive(lunations)
   require from <= to
-  claim run_over(result, from, to) and every lunation in result { found.has(lunation) }
+  claim run_over(result, from, to) and every lunation in result { lunations.has(lunation) }
 
-  found[position(found, from)..position(found, to) + 1]
+  lunations[position(lunations, from)..position(lunations, to) + 1]
 }
 
 // The lunar month of a tithi that's in effect at this time.
-pub fn name_at(found: [Lunation], at: Time, current: Tithi) -> Text {
-  claim any lunation in found {
+pub fn name_at(lunations: [Lunation], at: Time, current: Tithi) -> Text {
+  claim any lunation in lunations {
     lunation.opening.at <= at < lunation.closing.at and result == lunation.name(current)
   }
 
-  found[position(found, at)].name(current)
+  lunations[position(lunations, at)].name(current)
 }
 
-fn position(found: [Lunation], at: Time) -> Size {
-  found.find_where(each => each.holds(at)) else panic("a time is in none of the lunations")
+fn position(lunations: [Lunation], at: Time) -> Size {
+  lunations.find_where(each => each.holds(at)) else panic("a time is in none of the lunations")
 }

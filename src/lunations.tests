@@ -1,4 +1,4 @@
-import ./helpers { TurningSky, lunation, plain_sun_month, utc }
+import ./helpers { TurningSky, plain_sun_month, utc }
 import ./shop { Shop }
 
 const long_month = 31 * clock.day
@@ -6,8 +6,8 @@ const short_month = 29 * clock.day + 6 * clock.hour
 
 // The lunar months of the two halves of the lunation that holds a time.
 fn halves(at: Time) -> Text {
-  found = over(at, at)[0]
-  "{found.name(15)}, {found.name(16)}"
+  lunation = over(at, at)[0]
+  "{lunation.name(15)}, {lunation.name(16)}"
 }
 
 test "a sankranti in the second of a new moon counts as before it" {
@@ -23,7 +23,7 @@ test "a sankranti in the second of a new moon counts as before it" {
 }
 
 test "a month is lost only if both its sankrantis fall in one lunation" {
-  latest = lunation - short_month
+  latest = helpers.lunation - short_month
   (sankranti, is_lost) = each((0, false), (1, true), (latest, true), (latest + 1, false))
   with Shop = TurningSky { month: short_month, sankranti } {
     lost = over(0, 0)[0].lost()
@@ -46,17 +46,19 @@ test "a sankranti is close up to eighteen hours either side of a new moon" {
 
 test "recent extra months are the known ones" {
   extra = over(utc("2012-01-01T00:00:00"), utc("2027-01-01T00:00:00")).filter(it => it.is_extra())
-  expect extra.map(found => "{clock.date(found.opening.at).year} {found.name(1)}").join(", ")
+  expect extra
+      .map(lunation => "{clock.date(lunation.opening.at).year} {lunation.name(1)}")
+      .join(", ")
     == "2012 Adhik Bhadra, 2015 Adhik Asar, 2018 Adhik Jestha, 2020 Adhik Asoj, "
       + "2023 Adhik Shrawan, 2026 Adhik Jestha"
 }
 
 test "from 1600 to 2399, extra and lost months match the months that are read straight off the sky" {
-  for found in over(utc("1600-01-01T00:00:00"), utc("2400-01-01T00:00:00")) {
-    (first, last) = (plain_sun_month(found.opening.at), plain_sun_month(found.closing.at))
-    expect found.opening.sun.month == first and found.closing.sun.month == last
-    expect found.is_extra() == (first == last)
-    expect found.lost()?.month
+  for lunation in over(utc("1600-01-01T00:00:00"), utc("2400-01-01T00:00:00")) {
+    (first, last) = (plain_sun_month(lunation.opening.at), plain_sun_month(lunation.closing.at))
+    expect lunation.opening.sun.month == first and lunation.closing.sun.month == last
+    expect lunation.is_extra() == (first == last)
+    expect lunation.lost()?.month
       == if (last - first).floor_mod(12) == 2 { first % 12 + 1 } else { none }
   }
 }
