@@ -8,11 +8,12 @@ import ./tithi { Tithi }
 const tithi_angle = 12 * degree
 
 // A real tithi lasts from about 20 to 27 hours, so its end is looked for between these.
-pub const shortest = 18 * clock.hour
-pub const longest = 28 * clock.hour
+pub const shortest_tithi = 18 * clock.hour
+pub const longest_tithi = 28 * clock.hour
 
 // A tithi is in effect from the second `begins` up to, but not including, the second `ends`.
-pub data Span { tithi: Tithi, begins: Time, ends: Time } where shortest <= ends - begins <= longest
+pub data Span { tithi: Tithi, begins: Time, ends: Time }
+  where shortest_tithi <= ends - begins <= longest_tithi
 
 pub fn Span.holds(self, at: Time) -> Bool { @begins <= at < @ends }
 
@@ -31,7 +32,7 @@ pub spec fn is_boundary(second: Int, twelves: Int) -> Bool {
     and (any Shop.longitudes(at) returned sky { at == second and has_gained(sky, twelves) })
 }
 
-pub spec fn is_solved(span: Span) -> Bool {
+pub spec fn is_solved_tithi(span: Span) -> Bool {
   is_boundary(span.begins, span.tithi - 1) and is_boundary(span.ends, span.tithi % 30)
 }
 
@@ -41,7 +42,7 @@ fn moon_lead(at: Time) -> Angle {
 }
 
 // Finds the first second of a tithi that begins after `from`, and no later than `to`.
-fn solve_start(target: Tithi, from: Time, to: Time) -> Time {
+fn solve_boundary(target: Tithi, from: Time, to: Time) -> Time {
   require from < to
   claim if succeeds { from < result <= to and is_boundary(result, target - 1) }
 
@@ -54,7 +55,7 @@ fn span_from(current: Tithi, begins: Time) -> Span {
     result.tithi == current and result.begins == begins and is_boundary(result.ends, current % 30)
   }
 
-  ends = solve_start(tithi.next(current), begins + shortest, begins + longest)
+  ends = solve_boundary(tithi.next(current), begins + shortest_tithi, begins + longest_tithi)
   Span { tithi: current, begins, ends }
 }
 
@@ -73,15 +74,15 @@ pub fn spans_over(from: Time, to: Time) -> List<Span> {
 
   claim if succeeds { is_unbroken(result) }
   claim if succeeds {
-    every span in result { is_solved(span) }
+    every span in result { is_solved_tithi(span) }
   }
 
   first = moon_lead(from) / tithi_angle + 1
-  var latest = span_from(first, solve_start(first, from - longest, from))
+  var latest = span_from(first, solve_boundary(first, from - longest_tithi, from))
   var spans: List<Span> = [latest]
   while latest.ends <= to {
     invariant is_unbroken(spans) and spans.last() == latest
-    invariant is_solved(latest) and every span in spans { is_solved(span) }
+    invariant is_solved_tithi(latest) and every span in spans { is_solved_tithi(span) }
 
     latest = span_from(tithi.next(latest.tithi), latest.ends)
     spans.push(latest)
@@ -119,7 +120,7 @@ pub fn new_moons_over(from: Time, to: Time) -> List<Time> {
   }
 
   estimate = from - moon_lead(from) / mean_pace
-  var latest = solve_start(1, estimate - 3 * clock.day, min(estimate + 3 * clock.day, from))
+  var latest = solve_boundary(1, estimate - 3 * clock.day, min(estimate + 3 * clock.day, from))
   var moons: List<Time> = [latest]
   while latest <= to {
     invariant are_monthly(moons) and moons.last() == latest
@@ -127,7 +128,7 @@ pub fn new_moons_over(from: Time, to: Time) -> List<Time> {
     invariant moons[0] <= from
     invariant if moons.size > 1 { from < moons[1] and moons[moons.size - 2] <= to }
 
-    latest = solve_start(1, latest + shortest_lunation, latest + longest_lunation)
+    latest = solve_boundary(1, latest + shortest_lunation, latest + longest_lunation)
     if latest <= from { moons.clear() }  // An erratic moon can put the estimate a lunation early.
     moons.push(latest)
   }

@@ -114,7 +114,7 @@ test "every new and full moon from 1600 to 2399 is within five minutes of the te
   for halves in -9896..9896 {
     expected = textbook_phase(F64(halves) / 2.0)
     target = if halves % 2 == 0 { 1 } else { 16 }
-    found = solve_start(target, expected - 5 * clock.hour, expected + 5 * clock.hour)
+    found = solve_boundary(target, expected - 5 * clock.hour, expected + 5 * clock.hour)
     worst = max(worst, (found - expected).abs())
   }
 

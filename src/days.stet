@@ -1,14 +1,14 @@
 // Gives each date the tithi that's in effect at its sunrise, and finds what's skipped or doubled.
 
 import time { DayNumber }
-import ./boundaries { Span, is_solved, is_unbroken, longest, shortest }
+import ./boundaries { Span, is_solved_tithi, is_unbroken, longest_tithi, shortest_tithi }
 import ./clock { Time }
 import ./shop { Shop }
 import ./tithi { Tithi }
 
 // The margin of doubt. It has to cover the errors of the C module's sun, moon and sunrise, and to
 // be longer than a step of the old reckoning.
-pub const margin = 15 * clock.minute
+pub const close_call_margin = 15 * clock.minute
 
 // A date's sunrise, and the tithi that it falls in.
 pub type Morning { pub readonly sunrise: Time, pub readonly span: Span }
@@ -51,15 +51,16 @@ pub fn Morning.is_close_call(self) -> Bool {
   // An unmarked date keeps its tithi even if the times are wrong by a quarter of an hour.
   claim every error in -900..=900 { result or @span.begins <= @sunrise + error < @span.ends }
 
-  (@nearest_boundary().at - @sunrise).abs() <= margin
+  (@nearest_boundary().at - @sunrise).abs() <= close_call_margin
 }
 
 // Whether `second` has the same tithi as `first`, or the next, or the next but one.
-spec fn follows(first: Morning, second: Morning) -> Bool {
+spec fn is_next_morning(first: Morning, second: Morning) -> Bool {
   gap = second.span.begins - first.span.ends
   second.span == first.span
     or (gap == 0 and second.span.tithi == first.span.tithi % 30 + 1)
-    or (shortest <= gap <= longest and second.span.tithi == (first.span.tithi + 1) % 30 + 1)
+    or (shortest_tithi <= gap <= longest_tithi
+      and second.span.tithi == (first.span.tithi + 1) % 30 + 1)
 }
 
 // A date has its neighbors with it, since it takes two sunrises to show a skipped or doubled tithi.
@@ -69,7 +70,7 @@ pub type Day {
   pub readonly tomorrow: Morning,
 }
   claim @yesterday.sunrise < @today.sunrise < @tomorrow.sunrise
-  claim follows(@yesterday, @today) and follows(@today, @tomorrow)
+  claim is_next_morning(@yesterday, @today) and is_next_morning(@today, @tomorrow)
 
 // The tithi that begins after this date's sunrise and is over by the next one.
 pub fn Day.skipped(self) -> Span? {
@@ -115,7 +116,7 @@ fn match_sunrises(spans: [Span], sunrises: [Time]) -> List<Morning> {
   proved require spans[0].begins <= sunrises[0]
   claim result.size == sunrises.size
   claim every i, morning in result { morning.sunrise == sunrises[i] and spans.has(morning.span) }
-  claim every i in 1..result.size { follows(result[i - 1], result[i]) }
+  claim every i in 1..result.size { is_next_morning(result[i - 1], result[i]) }
 
   var mornings = List<Morning>(), at = 0
   for sunrise in sunrises {
@@ -152,7 +153,7 @@ fn list_sunrises(first: DayNumber, last: DayNumber) -> List<Time> {
 
 // Whether this has a date's real sunrise, and a tithi whose boundaries were both solved for.
 spec fn is_morning_of(number: Int, morning: Morning) -> Bool {
-  is_sunrise_on(number, morning.sunrise) and is_solved(morning.span)
+  is_sunrise_on(number, morning.sunrise) and is_solved_tithi(morning.span)
 }
 
 // Lists the dates from `first` to `last`, including both.
@@ -174,7 +175,7 @@ pub fn reckon(first: DayNumber, last: DayNumber) -> List<Day> {
   // A skipped tithi is in no morning, but its boundaries are just as real.
   claim if succeeds {
     every day in result {
-      if day.skipped() is some(span) { is_solved(span) }
+      if day.skipped() is some(span) { is_solved_tithi(span) }
     }
   }
 

@@ -2,12 +2,14 @@
 
 import ./boundaries { are_monthly, longest_lunation, shortest_lunation }
 import ./clock { Time }
-import ./sankrantis { SunMonth, is_unbroken }
+import ./sankrantis {
+  SunMonth, is_solved_sun_month, is_unbroken, longest_sun_month, shortest_sun_month,
+}
 import ./tithi { Tithi }
 
 // The margin of doubt. It's wide because a Surya Siddhanta calendar can put a sankranti many hours
 // from ours.
-const margin = 18 * clock.hour
+const sankranti_margin = 18 * clock.hour
 
 // A new moon, and the sun's month that it falls in. A sankranti in the same second is before it.
 pub type NewMoon { pub readonly at: Time, pub readonly sun: SunMonth }
@@ -28,25 +30,25 @@ pub fn NewMoon.close_sankranti(self) -> Time? {
     every error in -64_800..=64_800 { @sun.begins + error <= @at < @sun.ends + error }
   }
 
-  if @at - @sun.begins <= margin { return @sun.begins }
-  if @sun.ends - @at <= margin { return @sun.ends }
+  if @at - @sun.begins <= sankranti_margin { return @sun.begins }
+  if @sun.ends - @at <= sankranti_margin { return @sun.ends }
   none
 }
 
 // Whether `second` comes a lunation after `first`, in the same month of the sun's, or the next, or
 // the next but one.
-spec fn follows(first: NewMoon, second: NewMoon) -> Bool {
+spec fn is_next_new_moon(first: NewMoon, second: NewMoon) -> Bool {
   gap = second.sun.begins - first.sun.ends
   shortest_lunation <= second.at - first.at <= longest_lunation
     and (second.sun == first.sun
       or (gap == 0 and second.sun.month == first.sun.month % 12 + 1)
-      or (sankrantis.shortest <= gap <= sankrantis.longest
+      or (shortest_sun_month <= gap <= longest_sun_month
         and second.sun.month == (first.sun.month + 1) % 12 + 1))
 }
 
 // It runs from one new moon up to, but not including, the next.
 pub type Lunation { pub readonly opening: NewMoon, pub readonly closing: NewMoon }
-  claim follows(@opening, @closing)
+  claim is_next_new_moon(@opening, @closing)
 
 pub fn Lunation.holds(self, at: Time) -> Bool { @opening.at <= at < @closing.at }
 
@@ -101,7 +103,7 @@ fn match_new_moons(months: [SunMonth], times: [Time]) -> List<NewMoon> {
   proved require months[0].begins <= times[0]
   claim result.size == times.size
   claim every i, moon in result { moon.at == times[i] and months.has(moon.sun) }
-  claim every i in 1..result.size { follows(result[i - 1], result[i]) }
+  claim every i in 1..result.size { is_next_new_moon(result[i - 1], result[i]) }
 
   var moons = List<NewMoon>(), index = 0
   for done, at in times {
@@ -124,8 +126,8 @@ fn match_new_moons(months: [SunMonth], times: [Time]) -> List<NewMoon> {
 }
 
 // Whether this new moon, and the sankrantis on either side of it, were all solved for.
-spec fn is_solved(moon: NewMoon) -> Bool {
-  boundaries.is_boundary(moon.at, 0) and sankrantis.is_solved(moon.sun)
+spec fn is_solved_new_moon(moon: NewMoon) -> Bool {
+  boundaries.is_boundary(moon.at, 0) and is_solved_sun_month(moon.sun)
 }
 
 // Whether each lunation opens with the new moon that closed the one before.
@@ -146,19 +148,21 @@ pub fn over(from: Time, to: Time) -> List<Lunation> {
   require from <= to
   claim if succeeds { run_over(result, from, to) }
   claim if succeeds {
-    every lunation in result { is_solved(lunation.opening) and is_solved(lunation.closing) }
+    every lunation in result {
+      is_solved_new_moon(lunation.opening) and is_solved_new_moon(lunation.closing)
+    }
   }
 
   // A lost month has no new moon, but its sankrantis are just as real.
   claim if succeeds {
     every lunation in result {
-      if lunation.lost() is some(sun) { sankrantis.is_solved(sun) }
+      if lunation.lost() is some(sun) { is_solved_sun_month(sun) }
     }
   }
 
   times = boundaries.new_moons_over(from, to)
   moons = match_new_moons(sankrantis.months_over(times[0], times[times.size - 1]), times)
-  prove every moon in moons { is_solved(moon) }
+  prove every moon in moons { is_solved_new_moon(moon) }
   List.filled_by(moons.size - 1, i => Lunation { opening: moons[i], closing: moons[i + 1] })
 }
 

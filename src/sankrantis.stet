@@ -22,12 +22,12 @@ expect name(1) == "Baisakh" and name(next(11)) == "Chaitra" and next(12) == 1
 const month_angle = 30 * degree
 
 // A real month lasts from about 29.4 to 31.5 days, so its end is looked for between these.
-pub const shortest = 29 * clock.day
-pub const longest = 32 * clock.day
+pub const shortest_sun_month = 29 * clock.day
+pub const longest_sun_month = 32 * clock.day
 
 // The sun is in a month from the sankranti `begins` up to, but not including, the sankranti `ends`.
 pub data SunMonth { month: Month, begins: Time, ends: Time }
-  where shortest <= ends - begins <= longest
+  where shortest_sun_month <= ends - begins <= longest_sun_month
 
 // The C module's sun didn't reach a sankranti at anything like the real sun's pace.
 pub data NoSankranti { after: Time }
@@ -44,7 +44,7 @@ pub spec fn is_sankranti(second: Int, month: Int) -> Bool {
     and (any sidereal_sun(at) returned angle { at == second and has_reached(angle, month - 1) })
 }
 
-pub spec fn is_solved(sun: SunMonth) -> Bool {
+pub spec fn is_solved_sun_month(sun: SunMonth) -> Bool {
   is_sankranti(sun.begins, sun.month) and is_sankranti(sun.ends, sun.month % 12 + 1)
 }
 
@@ -68,7 +68,7 @@ fn sidereal_sun(at: Time) -> Angle {
 }
 
 // Finds the sankranti that begins a month after `from`, and no later than `to`.
-fn solve_start(month: Month, from: Time, to: Time) -> Time {
+fn solve_sankranti(month: Month, from: Time, to: Time) -> Time {
   require from < to
   claim if succeeds { from < result <= to and is_sankranti(result, month) }
 
@@ -81,7 +81,8 @@ fn month_from(month: Month, begins: Time) -> SunMonth {
     result.month == month and result.begins == begins and is_sankranti(result.ends, month % 12 + 1)
   }
 
-  SunMonth { month, begins, ends: solve_start(next(month), begins + shortest, begins + longest) }
+  ends = solve_sankranti(next(month), begins + shortest_sun_month, begins + longest_sun_month)
+  SunMonth { month, begins, ends }
 }
 
 // Whether the months come in their order, each beginning as the one before it ends.
@@ -99,11 +100,11 @@ pub fn months_over(from: Time, to: Time) -> List<SunMonth> {
 
   claim if succeeds { is_unbroken(result) }
   claim if succeeds {
-    every sun in result { is_solved(sun) }
+    every sun in result { is_solved_sun_month(sun) }
   }
 
   first = sidereal_sun(from) / month_angle + 1
-  var latest = month_from(first, solve_start(first, from - longest, from))
+  var latest = month_from(first, solve_sankranti(first, from - longest_sun_month, from))
   var months: List<SunMonth> = [latest]
   while latest.ends <= to {
     invariant is_unbroken(months) and months.last() == latest
@@ -124,12 +125,14 @@ pub fn from_baisakh(year: time.Year) -> List<Time> {
   // They're the sankrantis of this year, and not of another.
   claim if succeeds {
     0 < result[0] - YearMonth { year, month: 4 }.first_day().day_number() * 86_400 <= 30 * 86_400
-      and every i in 1..13 { shortest <= result[i] - result[i - 1] <= longest }
+      and every i in 1..13 {
+        shortest_sun_month <= result[i] - result[i - 1] <= longest_sun_month
+      }
   }
 
   // Baisakh's drifts from 8 April in 1600 to 20 April in 2399.
   april = clock.midnight(YearMonth { year, month: 4 }.first_day().day_number())
-  var found: List<Time> = [solve_start(1, april, april + 30 * clock.day)]
+  var found: List<Time> = [solve_sankranti(1, april, april + 30 * clock.day)]
   for month in 1..13 { found.push(month_from(month, found[month - 1]).ends) }
 
   found

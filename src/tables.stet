@@ -12,7 +12,7 @@ pub fn preamble() -> Text {
   """
     DRAFT: check against the official calendar before printing.
     Sunrise is at Kathmandu, and times are Nepal Time (UTC+5:45).
-    CHECK marks a date with a boundary within {days.margin / clock.minute} minutes of its sunrise.
+    CHECK marks a date with a boundary within {days.close_call_margin / clock.minute} minutes of its sunrise.
 
     """
 }
