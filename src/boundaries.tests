@@ -1,16 +1,13 @@
-import ./helpers { SteadySky, TurningSky, date, lunation, plain_tithi, utc }
+import ./helpers { CoveredTime, SteadySky, date, plain_tithi, utc }
 
-// 1600 to 2399.
-type Covered = Int where -135_140 * 86_400 <= it < 157_054 * 86_400
-
-test "each tithi is in effect from its first second to its last" (from: Covered) {
+test "each tithi is in effect from its first second to its last" (from: CoveredTime) {
   for span in spans_over(from, from + 31 * clock.day) {
     expect plain_tithi(span.begins) == span.tithi and plain_tithi(span.ends - 1) == span.tithi
     expect plain_tithi(span.begins - 1) != span.tithi and plain_tithi(span.ends) != span.tithi
   }
 }
 
-test "a search that starts right on a boundary finds the same times" (near: Covered) {
+test "a search that starts right on a boundary finds the same times" (near: CoveredTime) {
   span = spans_over(near, near)[0]
   expect spans_over(span.begins, span.ends - 1) == [span]
   expect spans_over(span.ends - 1, span.ends)[0] == span
@@ -46,28 +43,6 @@ test "a tithi begins in the second when the gain is exact" with Shop = SteadySky
 test "a moon that stops, runs backward, crawls or races is refused" {
   with Shop = SteadySky { pace: each(0, -140, 100, 200) } {
     expect spans_over(0, 3 * clock.day) fails NoBoundary { .. }
-  }
-}
-
-test "the new moons are the seconds at which Shukla 1 begins" (from: Covered) {
-  moons = new_moons_over(from, from + 100 * clock.day)
-  spans = spans_over(moons[0], moons[moons.size - 1])
-  expect moons == spans.filter(span => span.tithi == 1).map(span => span.begins)
-  expect moons[0] <= from < moons[1]
-  expect moons[moons.size - 2] <= from + 100 * clock.day < moons[moons.size - 1]
-}
-
-test "a search that starts right on a new moon finds the same times" (near: Covered) {
-  moons = new_moons_over(near, near)
-  expect new_moons_over(moons[0], moons[1] - 1) == moons
-  expect new_moons_over(moons[1] - 1, moons[1] - 1) == moons
-  expect new_moons_over(moons[1], moons[1])[0] == moons[1]
-}
-
-test "an estimate that's a lunation early adds no new moon" {
-  with Shop = TurningSky { month: 30 * clock.day, sankranti: 0 } {
-    Shop.longitudes.answer_next(Longitudes { sun: 0, moon: 359 * degree })
-    expect new_moons_over(clock.hour, clock.hour) == [0, lunation]
   }
 }
 
@@ -240,7 +215,9 @@ test "the full series gives Meeus's example 47.a to a millionth of a degree" {
 }
 
 // New and full moons can't show an error that's largest at the quarters.
-test "every tithi begins within three and a half minutes of the full series' time" (from: Covered) {
+test "every tithi begins within three and a half minutes of the full series' time" (
+  from: CoveredTime,
+) {
   for span in spans_over(from, from + 31 * clock.day) {
     expect textbook_tithi(span.begins + 210) == span.tithi
     expect textbook_tithi(span.begins - 210) % 30 + 1 == span.tithi

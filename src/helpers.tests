@@ -3,6 +3,9 @@ import ./clock { Time }
 import ./shop { Longitudes, Shop, SunriseTime }
 import ./tithi { Tithi }
 
+// 1600 to 2399.
+pub type CoveredTime = Int where -135_140 * 86_400 <= it < 157_054 * 86_400
+
 pub fn date(text: Str) -> Date { Date.parse(text) else panic("not a date") }
 
 // Reads a time such as "2024-04-08T18:21:00".

@@ -1,7 +1,8 @@
 // Names the lunar months after the sun's, and finds those that are extra or lost.
 
-import ./boundaries { are_monthly, longest_lunation, shortest_lunation }
+import ./boundaries
 import ./clock { Time }
+import ./new_moons { are_monthly, longest_lunation, shortest_lunation }
 import ./sankrantis {
   SunMonth, is_solved_sun_month, is_unbroken, longest_sun_month, shortest_sun_month,
 }
@@ -160,7 +161,7 @@ pub fn over(from: Time, to: Time) -> List<Lunation> {
     }
   }
 
-  times = boundaries.new_moons_over(from, to)
+  times = new_moons.over(from, to)
   moons = match_new_moons(sankrantis.months_over(times[0], times[times.size - 1]), times)
   prove every moon in moons { is_solved_new_moon(moon) }
   List.filled_by(moons.size - 1, i => Lunation { opening: moons[i], closing: moons[i + 1] })

@@ -1,7 +1,4 @@
-import ./helpers { SteadySky, plain_sun_month }
-
-// 1600 to 2399.
-type Covered = Int where -135_140 * 86_400 <= it < 157_054 * 86_400
+import ./helpers { CoveredTime, SteadySky, plain_sun_month }
 
 test "from 1600 to 2399, each sankranti is the first second of its month" {
   for year in 1600..2399 {
@@ -13,7 +10,7 @@ test "from 1600 to 2399, each sankranti is the first second of its month" {
   }
 }
 
-test "the sun is in each month from its first second to its last" (from: Covered) {
+test "the sun is in each month from its first second to its last" (from: CoveredTime) {
   to = from + 100 * clock.day
   months = months_over(from, to)
   expect months[0].begins <= from < months[0].ends
@@ -24,7 +21,7 @@ test "the sun is in each month from its first second to its last" (from: Covered
   }
 }
 
-test "a search that starts right on a sankranti finds the same times" (near: Covered) {
+test "a search that starts right on a sankranti finds the same times" (near: CoveredTime) {
   sun = months_over(near, near)[0]
   expect months_over(sun.begins, sun.ends - 1) == [sun]
   expect months_over(sun.ends - 1, sun.ends).map(each => each.begins) == [sun.begins, sun.ends]
