@@ -1,6 +1,7 @@
 // The new reckoning, which solves for the second at which each tithi begins.
 
 import ./clock { Time }
+import ./periods { Period, is_unbroken }
 import ./shop { Angle, Longitudes, Shop, degree }
 import ./solver { circle }
 import ./tithi { Tithi }
@@ -16,6 +17,12 @@ pub data Span { tithi: Tithi, begins: Time, ends: Time }
   where shortest_tithi <= ends - begins <= longest_tithi
 
 pub fn Span.holds(self, at: Time) -> Bool { @begins <= at < @ends }
+
+pub Span is Period {
+  fn start(self) -> Time { @begins }
+  fn end(self) -> Time { @ends }
+  spec fn is_numbered_after(self, before: Span) -> Bool { @tithi == before.tithi % 30 + 1 }
+}
 
 // The C module's moon didn't reach a boundary at anything like a real moon's pace.
 pub data NoBoundary { after: Time }
@@ -59,13 +66,6 @@ fn span_from(current: Tithi, begins: Time) -> Span {
   Span { tithi: current, begins, ends }
 }
 
-// Whether the tithis come in their order, each beginning as the one before it ends.
-pub spec fn is_unbroken(spans: [Span]) -> Bool {
-  every i in 1..spans.size {
-    spans[i].begins == spans[i - 1].ends and spans[i].tithi == spans[i - 1].tithi % 30 + 1
-  }
-}
-
 // Lists the tithis from one that has begun by `from` to the one that's in effect at `to`.
 pub fn spans_over(from: Time, to: Time) -> List<Span> {
   claim if succeeds {
@@ -77,16 +77,7 @@ pub fn spans_over(from: Time, to: Time) -> List<Span> {
     every span in result { is_solved_tithi(span) }
   }
 
-  first = moon_lead(from) / tithi_angle + 1
-  var latest = span_from(first, solve_boundary(first, from - longest_tithi, from))
-  var spans: List<Span> = [latest]
-  while latest.ends <= to {
-    invariant is_unbroken(spans) and spans.last() == latest
-    invariant is_solved_tithi(latest) and every span in spans { is_solved_tithi(span) }
-
-    latest = span_from(tithi.next(latest.tithi), latest.ends)
-    spans.push(latest)
-  }
-
-  spans
+  current = moon_lead(from) / tithi_angle + 1
+  first = span_from(current, solve_boundary(current, from - longest_tithi, from))
+  periods.run_to(first, to, span => span_from(tithi.next(span.tithi), span.ends))
 }

@@ -1,8 +1,9 @@
 // Gives each date the tithi that's in effect at its sunrise, and finds what's skipped or doubled.
 
 import time { DayNumber }
-import ./boundaries { Span, is_solved_tithi, is_unbroken, longest_tithi, shortest_tithi }
+import ./boundaries { Span, is_solved_tithi, longest_tithi, shortest_tithi }
 import ./clock { Time }
+import ./periods { is_unbroken }
 import ./shop { Shop }
 import ./tithi { Tithi }
 

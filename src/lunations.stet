@@ -3,9 +3,8 @@
 import ./boundaries
 import ./clock { Time }
 import ./new_moons { are_monthly, longest_lunation, shortest_lunation }
-import ./sankrantis {
-  SunMonth, is_solved_sun_month, is_unbroken, longest_sun_month, shortest_sun_month,
-}
+import ./periods { is_unbroken }
+import ./sankrantis { SunMonth, is_solved_sun_month, longest_sun_month, shortest_sun_month }
 import ./tithi { Tithi }
 
 // The margin of doubt. It's wide because a Surya Siddhanta calendar can put a sankranti many hours

@@ -2,6 +2,7 @@
 
 import time { YearMonth }
 import ./clock { Time }
+import ./periods { Period, is_unbroken }
 import ./shop { Angle, Shop, degree }
 import ./solver { circle }
 
@@ -28,6 +29,12 @@ pub const longest_sun_month = 32 * clock.day
 // The sun is in a month from the sankranti `begins` up to, but not including, the sankranti `ends`.
 pub data SunMonth { month: Month, begins: Time, ends: Time }
   where shortest_sun_month <= ends - begins <= longest_sun_month
+
+pub SunMonth is Period {
+  fn start(self) -> Time { @begins }
+  fn end(self) -> Time { @ends }
+  spec fn is_numbered_after(self, before: SunMonth) -> Bool { @month == before.month % 12 + 1 }
+}
 
 // The C module's sun didn't reach a sankranti at anything like the real sun's pace.
 pub data NoSankranti { after: Time }
@@ -85,13 +92,6 @@ fn month_from(month: Month, begins: Time) -> SunMonth {
   SunMonth { month, begins, ends }
 }
 
-// Whether the months come in their order, each beginning as the one before it ends.
-pub spec fn is_unbroken(months: [SunMonth]) -> Bool {
-  every i in 1..months.size {
-    months[i].begins == months[i - 1].ends and months[i].month == months[i - 1].month % 12 + 1
-  }
-}
-
 // Lists the sun's months from the one that it's in at `from` to the one that it's in at `to`.
 pub fn months_over(from: Time, to: Time) -> List<SunMonth> {
   claim if succeeds {
@@ -103,17 +103,9 @@ pub fn months_over(from: Time, to: Time) -> List<SunMonth> {
     every sun in result { is_solved_sun_month(sun) }
   }
 
-  first = sidereal_sun(from) / month_angle + 1
-  var latest = month_from(first, solve_sankranti(first, from - longest_sun_month, from))
-  var months: List<SunMonth> = [latest]
-  while latest.ends <= to {
-    invariant is_unbroken(months) and months.last() == latest
-
-    latest = month_from(next(latest.month), latest.ends)
-    months.push(latest)
-  }
-
-  months
+  month = sidereal_sun(from) / month_angle + 1
+  first = month_from(month, solve_sankranti(month, from - longest_sun_month, from))
+  periods.run_to(first, to, sun => month_from(next(sun.month), sun.ends))
 }
 
 // Lists the twelve sankrantis from Baisakh's in an AD year, and then the next Baisakh's.
