@@ -119,13 +119,8 @@ fn match_sunrises(spans: [Span], sunrises: [Time]) -> List<Morning> {
   claim every i, morning in result { morning.sunrise == sunrises[i] and spans.has(morning.span) }
   claim every i in 1..result.size { is_next_morning(result[i - 1], result[i]) }
 
-  var mornings = List<Morning>(), at = 0
-  for sunrise in sunrises {
-    while spans[at].ends <= sunrise { at += 1 }
-    mornings.push(Morning { sunrise, span: spans[at] })
-  }
-
-  mornings
+  positions = periods.positions(spans, sunrises)
+  List.filled_by(sunrises.size, i => Morning { sunrise: sunrises[i], span: spans[positions[i]] })
 }
 
 // Whether this is the sunrise that the C module gave for a date.

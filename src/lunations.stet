@@ -105,24 +105,8 @@ fn match_new_moons(months: [SunMonth], times: [Time]) -> List<NewMoon> {
   claim every i, moon in result { moon.at == times[i] and months.has(moon.sun) }
   claim every i in 1..result.size { is_next_new_moon(result[i - 1], result[i]) }
 
-  var moons = List<NewMoon>(), index = 0
-  for done, at in times {
-    invariant moons.size == done and 0 <= index < months.size
-    invariant if done == 0 { index == 0 } else { moons[done - 1].sun == months[index] }
-    invariant every i, moon in moons { moon.at == times[i] and months.has(moon.sun) }
-
-    spec before = index
-    while months[index].ends <= at {
-      invariant before <= index and if index < months.size { months[index].begins <= at }
-      invariant if done > 0 { index <= before + 2 }
-
-      index += 1
-    }
-
-    moons.push(NewMoon { at, sun: months[index] })
-  }
-
-  moons
+  positions = periods.positions(months, times)
+  List.filled_by(times.size, i => NewMoon { at: times[i], sun: months[positions[i]] })
 }
 
 // Whether this new moon, and the sankrantis on either side of it, were all solved for.
