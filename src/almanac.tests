@@ -1,4 +1,4 @@
-import ./helpers { TurningSky }
+import ./helpers { TurningSky, long_month, short_month, six_am }
 import ./shop { Shop }
 
 // Thirty dates from 1 January 1970, which is when a TurningSky has a new moon.
@@ -13,7 +13,7 @@ fn ending(table_text: Str) -> Text {
 }
 
 test "a table has its heading, and each date its number and lunar month" {
-  with Shop = TurningSky { month: 31 * clock.day, sankranti: 10 * clock.day } {
+  with Shop = TurningSky { month: long_month, sankranti: 10 * clock.day } {
     text = month_table(january, :seconds)
     expect ending(text) == "" and text.starts_with("""
       Lunar days for Poush 2026 BS (01 Jan 1970 to 30 Jan 1970 AD)
@@ -32,7 +32,7 @@ test "a table has its heading, and each date its number and lunar month" {
 }
 
 test "a sankranti that rounds up to midnight takes the next date, and no month's dates move" {
-  with Shop = TurningSky { month: 31 * clock.day, sankranti: 10 * clock.day } {
+  with Shop = TurningSky { month: long_month, sankranti: 10 * clock.day } {
     text = month_table(OfficialMonth { ..january, sankranti: -15 }, :minutes)
     expect text.starts_with("Lunar days for Poush 2026 BS (01 Jan 1970 to 30 Jan 1970 AD)\n")
     expect text.contains("\nSankranti: 01 Jan 00:00\n")
@@ -40,7 +40,7 @@ test "a sankranti that rounds up to midnight takes the next date, and no month's
 }
 
 test "an extra month is shown between its two sankrantis, and both its new moons are checked" {
-  with Shop = TurningSky { month: 31 * clock.day, sankranti: -18 * clock.hour } {
+  with Shop = TurningSky { month: long_month, sankranti: -18 * clock.hour } {
     expect ending(month_table(january, :seconds)) == """
       Extra month: no sankranti falls in Adhik Baisakh.
           sankranti 31 Dec 06:00:00, new moon 01 Jan 00:00:00, new moon 30 Jan 12:00:00, sankranti 31 Jan 06:00:00
@@ -51,7 +51,7 @@ test "an extra month is shown between its two sankrantis, and both its new moons
 }
 
 test "a lost month is shown between its two new moons, and a shared new moon is checked once" {
-  with Shop = TurningSky { month: 29 * clock.day + 6 * clock.hour, sankranti: clock.hour } {
+  with Shop = TurningSky { month: short_month, sankranti: clock.hour } {
     expect ending(month_table(OfficialMonth { ..january, last: 30 }, :seconds)) == """
       Lost month: no new moon falls in the sun's Baisakh.
           new moon 01 Jan 00:00:00, sankranti 01 Jan 01:00:00, sankranti 30 Jan 07:00:00, new moon 30 Jan 12:00:00
@@ -89,12 +89,8 @@ test "a lunation is noted only if it holds one of the table's sunrises" {
   (date, after_sunrise, sankranti_offset, is_noted) =
     each((0, 0, 1, false), (0, 1, 1, true), (29, 0, -1, true), (29, 1, -1, false))
 
-  new_moon = date * clock.day + 6 * clock.hour + after_sunrise
-  with Shop = TurningSky {
-    month: 31 * clock.day,
-    sankranti: new_moon + sankranti_offset,
-    new_moon,
-  } {
+  new_moon = date * clock.day + six_am + after_sunrise
+  with Shop = TurningSky { month: long_month, sankranti: new_moon + sankranti_offset, new_moon } {
     text = month_table(january, :seconds)
     expect text.contains("Extra month") == is_noted and text.contains("  Adhik") == is_noted
     expect text.contains("would then be Adhik") == not is_noted
@@ -114,13 +110,17 @@ fn lunar_month_in(row: Str) -> Str { row[26..41].trim() }
 
 test "a close call names the month that the date gets if its sunrise crosses the boundary" {
   // The lunation is ordinary, extra, just after an extra one, loses a month, or is just after that.
-  (long, short) = (31 * clock.day, 29 * clock.day + 6 * clock.hour)
-  (month, after_new_moon) =
-    each((long, 10 * clock.day), (long, -1), (long, 1), (short, 1), (short, -1))
+  (month, after_new_moon) = each(
+    (long_month, 10 * clock.day),
+    (long_month, -1),
+    (long_month, 1),
+    (short_month, 1),
+    (short_month, -1),
+  )
 
   date = each(0, 14, 29)
   after_sunrise = each(-901, -900, 0, 1, 900, 901)
-  boundary = 6 * clock.hour + after_sunrise
+  boundary = six_am + after_sunrise
   new_moon = date * clock.day + boundary - each(0..30) * helpers.lunation / 30
   sky = TurningSky { month, sankranti: new_moon + after_new_moon, new_moon }
   crossed = TurningSky { ..sky, sun_rises: boundary + if after_sunrise > 0 { 60 } else { -60 } }

@@ -1,10 +1,5 @@
-import ./helpers { SteadySky, date }
+import ./helpers { CoveredDay, SteadySky, date, six_am }
 import ./clock
-
-// 1600 to 2399.
-type Covered = DayNumber where -135_140 <= it < 157_054
-
-const six = 6 * clock.hour
 
 expect step(30, 30) == :doubled and step(30, 1) == :ordinary and step(29, 1) == :skipped
 expect step(1, 4) == :jumped and step(2, 1) == :jumped
@@ -22,14 +17,14 @@ test "the old method differs just where a boundary falls between its last step a
   expect missed.size > 0 and reported.map(pair => pair.day) == missed
 }
 
-test "the two methods agree except at close calls" (first: Covered) {
+test "the two methods agree except at close calls" (first: CoveredDay) {
   expect compare_dates(first, first + 30).differences.all(pair => not pair.is_unexplained())
 }
 
 // Tithi 1 begins a minute before the second date's sunrise, so the new method gives 29, 1, 2, 3.
 // It gives 28 to the date before those.
 fn against(old_tithis: [Tithi], before: Tithi = 28) -> Comparison {
-  with Shop = SteadySky { pace: 150, new_moon: clock.day + six - 60 } {
+  with Shop = SteadySky { pace: 150, new_moon: clock.day + six_am - 60 } {
     compare(days.reckon(0, 2), [before] + old_tithis)
   }
 }

@@ -1,11 +1,6 @@
-import ./helpers { SteadySky, date, plain_tithi }
+import ./helpers { CoveredDay, SteadySky, date, plain_tithi, six_am }
 
-// 1600 to 2399.
-type Covered = DayNumber where -135_140 <= it < 157_054
-
-const six = 6 * clock.hour
-
-test "two months match the tithis that are read straight off the sky" (first: Covered) {
+test "two months match the tithis that are read straight off the sky" (first: CoveredDay) {
   for i, day in reckon(first, first + 60) {
     [before, here, after] = [first + i - 1, first + i, first + i + 1].map(
       number => plain_tithi(number * 86_400 + Shop.sunrise(number))
@@ -29,22 +24,22 @@ test "a year that's reckoned a date at a time is the same" {
 
 // At a pace of 150, a tithi lasts 80,000 seconds.
 test "a tithi that begins exactly at sunrise takes the date" {
-  with Shop = SteadySky { pace: 150, new_moon: six } {
+  with Shop = SteadySky { pace: 150, new_moon: six_am } {
     day = reckon(0, 0)[0]
     expect day.today.tithi() == 1 and day.skipped() is none
   }
 }
 
 test "a tithi that begins a second after sunrise is skipped" {
-  with Shop = SteadySky { pace: 150, new_moon: six + 1 } {
+  with Shop = SteadySky { pace: 150, new_moon: six_am + 1 } {
     day = reckon(0, 0)[0]
     expect day.today.tithi() == 30 and day.tomorrow.tithi() == 2
-    expect day.skipped() == Span { tithi: 1, begins: six + 1, ends: six + 80_001 }
+    expect day.skipped() == Span { tithi: 1, begins: six_am + 1, ends: six_am + 80_001 }
   }
 }
 
 test "a tithi that ends exactly at the next sunrise is skipped" {
-  with Shop = SteadySky { pace: 150, new_moon: clock.day + six } {
+  with Shop = SteadySky { pace: 150, new_moon: clock.day + six_am } {
     expect reckon(0, 0)[0].skipped()?.tithi == 30
   }
 }
@@ -52,7 +47,7 @@ test "a tithi that ends exactly at the next sunrise is skipped" {
 // At a pace of 125, a tithi lasts 96,000 seconds.
 test "a tithi is doubled only if it outlasts the second sunrise" {
   (ends_after_sunrise, is_doubled) = each((0, false), (1, true))
-  with Shop = SteadySky { pace: 125, new_moon: clock.day + six + ends_after_sunrise } {
+  with Shop = SteadySky { pace: 125, new_moon: clock.day + six_am + ends_after_sunrise } {
     both = reckon(0, 1)
     expect both[0].is_first_of_two() == is_doubled and both[1].is_second_of_two() == is_doubled
   }
@@ -62,10 +57,10 @@ test "a boundary is a close call up to fifteen minutes either side of sunrise" {
   (after_sunrise, is_close, rival) =
     each((-901, false, 30), (-900, true, 30), (0, true, 30), (900, true, 1), (901, false, 1))
 
-  with Shop = SteadySky { pace: 150, new_moon: six + after_sunrise } {
+  with Shop = SteadySky { pace: 150, new_moon: six_am + after_sunrise } {
     morning = reckon(0, 0)[0].today
     boundary = morning.nearest_boundary()
-    expect boundary.at == six + after_sunrise
+    expect boundary.at == six_am + after_sunrise
     expect morning.is_close_call() == is_close and boundary.rival == rival
   }
 }

@@ -5,6 +5,7 @@ import ./tithi { Tithi }
 
 // 1600 to 2399.
 pub type CoveredTime = Int where -135_140 * 86_400 <= it < 157_054 * 86_400
+pub type CoveredDay = DayNumber where -135_140 <= it < 157_054
 
 pub fn date(text: Str) -> Date { Date.parse(text) else panic("not a date") }
 
@@ -27,6 +28,9 @@ pub fn plain_sun_month(at: Time) -> Int {
   rest.floor_div(30_000_000 * 31_557_600).floor_mod(12) + 1
 }
 
+// When the sun rises in the made-up skies.
+pub const six_am = 6 * clock.hour
+
 // A sky whose sun rises at six every day, and whose moon gains `pace` on it in each second.
 pub data SteadySky { pace: Int, new_moon: Time = 0 }
 
@@ -35,7 +39,7 @@ pub SteadySky is Shop {
     Longitudes { sun: 0, moon: ((at - @new_moon) * @pace).floor_mod(360_000_000) }
   }
 
-  fn sunrise(self, _day: DayNumber) -> SunriseTime { 6 * clock.hour }
+  fn sunrise(self, _day: DayNumber) -> SunriseTime { six_am }
   fn old_tithis(self, _first: DayNumber, _count: Size) -> List<Tithi> { panic("not needed") }
 }
 
@@ -45,10 +49,14 @@ pub data TurningSky {
   month: Int,
   sankranti: Time,
   new_moon: Time = 0,
-  sun_rises: SunriseTime = 6 * clock.hour,
+  sun_rises: SunriseTime = six_am,
 }
 
 pub const lunation = 29 * clock.day + 12 * clock.hour
+
+// A long month can hold a whole lunation, and a lunation can hold a whole short month.
+pub const long_month = 31 * clock.day
+pub const short_month = 29 * clock.day + 6 * clock.hour
 
 pub TurningSky is Shop {
   fn longitudes(self, at: Time) -> Longitudes {

@@ -1,8 +1,5 @@
-import ./helpers { TurningSky, plain_sun_month, utc }
+import ./helpers { TurningSky, long_month, plain_sun_month, short_month, utc }
 import ./shop { Shop }
-
-const long_month = 31 * clock.day
-const short_month = 29 * clock.day + 6 * clock.hour
 
 // The lunar months of the two halves of the lunation that holds a time.
 fn halves(at: Time) -> Text {

@@ -1,7 +1,5 @@
-import ./helpers { SteadySky }
+import ./helpers { SteadySky, six_am }
 import ./shop { Shop }
-
-const six = 6 * clock.hour
 
 fn first_entry() -> Text { entry(days.reckon(0, 0)[0], :seconds) }
 
@@ -12,7 +10,7 @@ test "an ordinary date is one row" with Shop = SteadySky { pace: 150 } {
 }
 
 test "a skipped tithi is shown between its two sunrises" {
-  with Shop = SteadySky { pace: 150, new_moon: six + clock.hour } {
+  with Shop = SteadySky { pace: 150, new_moon: six_am + clock.hour } {
     expect first_entry() == """
       Thu 01 Jan  06:00:00  Krishna 15 Aunsi        31 Dec 08:46:40  01 Jan 07:00:00
         Skipped: no sunrise falls in Shukla 1 Pratipada.
@@ -23,7 +21,7 @@ test "a skipped tithi is shown between its two sunrises" {
 }
 
 test "a close call is marked, and puts its doubling in doubt" {
-  with Shop = SteadySky { pace: 125, new_moon: six - 65 } {
+  with Shop = SteadySky { pace: 125, new_moon: six_am - 65 } {
     expect first_entry() == """
       Thu 01 Jan  06:00:00  Shukla 1 Pratipada      01 Jan 05:58:55  02 Jan 08:38:55  CHECK
         Close call: it begins 1m 05s before sunrise, so the tithi may be Krishna 15 Aunsi.
@@ -35,7 +33,7 @@ test "a close call is marked, and puts its doubling in doubt" {
 }
 
 test "a doubling that began last year shows last year's sunrise" {
-  with Shop = SteadySky { pace: 125, new_moon: six - clock.day - 600 } {
+  with Shop = SteadySky { pace: 125, new_moon: six_am - clock.day - 600 } {
     expect first_entry() == """
       Thu 01 Jan  06:00:00  Shukla 1 Pratipada      31 Dec 05:50:00  01 Jan 08:30:00
         Doubled: the second of two dates with Shukla 1 Pratipada. In doubt: see 31 Dec.
@@ -52,7 +50,7 @@ test "a skip keeps its seconds only where rounding would put a sunrise in the sk
     (6390, "sunrise 01 Jan 06:00, begins 01 Jan 07:47, ends 02 Jan 06:00"),  // Ends at 05:59:50
   )
 
-  with Shop = SteadySky { pace: 150, new_moon: six + begins } {
+  with Shop = SteadySky { pace: 150, new_moon: six_am + begins } {
     text = entry(days.reckon(0, 0)[0], :minutes)
     expect text.starts_with("Thu 01 Jan  06:00     Krishna 15 Aunsi ")
     expect text.ends_with("\n    {times}, sunrise 02 Jan 06:00\n")
@@ -66,7 +64,7 @@ test "a doubling keeps its seconds only where rounding would end it by its secon
     (10, "06:00", "sunrise 02 Jan 06:00, ends 02 Jan 08:40"),
   )
 
-  with Shop = SteadySky { pace: 125, new_moon: six - early } {
+  with Shop = SteadySky { pace: 125, new_moon: six_am - early } {
     text = entry(days.reckon(0, 1)[each(0, 1)], :minutes)
     expect text.ends_with("\n    begins 01 Jan {begins}, sunrise 01 Jan 06:00, {times}\n")
   }
