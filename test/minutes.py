@@ -8,7 +8,8 @@ from functools import cache, partial
 from itertools import zip_longest
 
 sys.dont_write_bytecode = True
-from audit import BS_YEARS, FIRST, LAST, MONTHS, STAMP, finish, read_almanac, read_stamp, stamp, start
+from printout import (BS_YEARS, FIRST, LAST, MONTHS, STAMP, read_almanac, read_stamp, read_tables,
+                      stamp)
 
 ROW = re.compile(rf"(.{{12}}|.{{16}})(\d\d:\d\d:\d\d)(  .+)({STAMP})  ({STAMP})((?:  CHECK)?)")
 
@@ -51,10 +52,6 @@ def round_lines(text):
             yield round_evidence(line, near)
         else:
             yield re.sub(STAMP, lambda found: round_stamp(found[0], near), line)
-
-
-def read_tables(year, *options):
-    return finish(start("table", year, *options))
 
 
 def check_year(read, year):
