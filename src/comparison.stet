@@ -57,9 +57,11 @@ spec fn reads_the_same(day: Day, before: Int, here: Int, after: Int) -> Bool {
 // The next date's tithi counts too, since it decides what's skipped or doubled after this one. The
 // date before only shows in this one's entry if they share a tithi.
 pub fn Pair.differs(self) -> Bool {
-  claim if @old_today != @day.today.span.tithi or @old_step() != @new_step() { result }
-  claim if @old_tomorrow != @day.tomorrow.span.tithi { result }
   claim result != reads_the_same(@day, @old_yesterday, @old_today, @old_tomorrow)
+
+  // This follows from the claim above, but only this one ties the list to the totals, which count
+  // steps. A skip or a doubling that's in just one method's total is always listed.
+  claim if @old_step() != @new_step() { result }
 
   @old_today != @day.today.tithi()
     or @old_tomorrow != @day.tomorrow.tithi()
@@ -82,17 +84,13 @@ pub fn is_acceptable(old_tithi: Tithi, morning: Morning) -> Bool {
 }
 
 pub fn Pair.is_unexplained(self) -> Bool {
-  // A date that the editor isn't told to check never gets away with a different tithi.
-  claim if @old_today != @day.today.span.tithi and not @day.today.is_close_call() { result }
-  claim if @old_tomorrow != @day.tomorrow.span.tithi and not @day.tomorrow.is_close_call() {
-    result
-  }
-
-  claim if result { @differs() }
   claim result
     == (not is_within_doubt(@old_today, @day.today)
       or not is_within_doubt(@old_tomorrow, @day.tomorrow)
       or (@differs_on_second_of_two() and not is_within_doubt(@old_yesterday, @day.yesterday)))
+
+  // The verdict only looks at the listed differences, so nothing unexplained may be left off them.
+  claim if result { @differs() }
 
   not is_acceptable(@old_today, @day.today)
     or not is_acceptable(@old_tomorrow, @day.tomorrow)
@@ -117,7 +115,7 @@ fn count_steps(steps: [Step]) -> Counts {
 }
 
 // Whether `found` has each difference among `pairs` once and in order, and the right totals.
-spec fn sums_up(found: Comparison, pairs: [Pair]) -> Bool {
+spec fn accounts_for(found: Comparison, pairs: [Pair]) -> Bool {
   found.differences == pairs.filter(pair => pair.differs())
     and found.dates == pairs.size
     and found.close_calls == pairs.count(pair => pair.day.today.is_close_call())
@@ -127,8 +125,8 @@ spec fn sums_up(found: Comparison, pairs: [Pair]) -> Bool {
     and found.by_new.doubled == pairs.count(pair => pair.new_step() is :doubled)
 }
 
-fn sum_up(pairs: [Pair]) -> Comparison {
-  claim sums_up(result, pairs)
+fn tally(pairs: [Pair]) -> Comparison {
+  claim accounts_for(result, pairs)
 
   Comparison {
     dates: pairs.size,
@@ -150,30 +148,16 @@ spec fn side_by_side(dates: [Day], old_tithis: [Tithi]) -> [Pair] {
 }
 
 // `old_tithis` runs from the date before the first to the date after the last.
-fn compare(dates: [Day], old_tithis: [Tithi]) -> Comparison {
+fn pair_up(dates: [Day], old_tithis: [Tithi]) -> List<Pair> {
   require old_tithis.size == dates.size + 2
-  claim every i, day in dates {
-    pair = Pair {
-      day,
-      old_yesterday: old_tithis[i],
-      old_today: old_tithis[i + 1],
-      old_tomorrow: old_tithis[i + 2],
-    }
+  claim result == side_by_side(dates, old_tithis)
 
-    if pair.differs() { result.differences.has(pair) }
-  }
-
-  claim every pair in result.differences { pair.differs() }
-  claim sums_up(result, side_by_side(dates, old_tithis))
-
-  pairs = List.filled_by(dates.size, i => Pair {
+  List.filled_by(dates.size, i => Pair {
     day: dates[i],
     old_yesterday: old_tithis[i],
     old_today: old_tithis[i + 1],
     old_tomorrow: old_tithis[i + 2],
   })
-
-  sum_up(pairs)
 }
 
 // Whether `found` sets the two methods' own answers side by side, for just these dates.
@@ -184,7 +168,7 @@ pub spec fn is_comparison_of(first: Int, last: Int, found: Comparison) -> Bool {
       and any Shop.old_tithis(old_from, _) returned old_tithis {
         old_from == first - 1
           and old_tithis.size == dates.size + 2
-          and sums_up(found, side_by_side(dates, old_tithis))
+          and accounts_for(found, side_by_side(dates, old_tithis))
       }
   }
 }
@@ -236,5 +220,5 @@ pub fn compare_dates(first: DayNumber, last: DayNumber) -> Comparison {
   }
 
   dates = days.reckon(first, last)
-  compare(dates, Shop.old_tithis(first - 1, dates.size + 2))
+  tally(pair_up(dates, Shop.old_tithis(first - 1, dates.size + 2)))
 }

@@ -25,7 +25,7 @@ test "the two methods agree except at close calls" (first: CoveredDay) {
 // It gives 28 to the date before those.
 fn against(old_tithis: [Tithi], before: Tithi = 28) -> Comparison {
   with Shop = SteadySky { pace: 150, new_moon: clock.day + six_am - 60 } {
-    compare(days.reckon(0, 2), [before] + old_tithis)
+    tally(pair_up(days.reckon(0, 2), [before] + old_tithis))
   }
 }
 
