@@ -24,7 +24,7 @@ type Command =
   | table(year: Year?, TableOptions)
   // print the tables for a Bikram Sambat year from 1657 to 2455, with its lunar months
   | almanac(year: official.Year, AlmanacOptions)
-  | compare(Years)  // compare the old method with the new, and list every difference
+  | compare(CompareOptions)  // compare the old method with the new, and list every difference
 
 data TableOptions {
   month: Month?,  // print only this month
@@ -39,18 +39,19 @@ data AlmanacOptions {
 }
 
 // These are optional so that a refusal can tell a default from a year that was given.
-data Years {
+data CompareOptions {
   from: Year?,  // the first year (1800 by default)
   to: Year?,    // the last year (2199 by default)
 }
 
 Command is cli.Cli
-Years is cli.Cli { from as "--from YEAR", to as "--to YEAR" }
 TableOptions is cli.Cli { month as "--month N" }
 
 AlmanacOptions is cli.Cli {
   starts as "--starts DATE", lengths as "--lengths N,N,...", month as "--month N"
 }
+
+CompareOptions is cli.Cli { from as "--from YEAR", to as "--to YEAR" }
 
 // The margin of doubt has only been tested against the C module's errors in these years.
 type Year = Int where 1600 <= it <= 2399, "must be from 1600 to 2399 AD"
@@ -61,7 +62,8 @@ fn next_year() -> Year {
   Year.of(year) else fail cli.invalid("lunar-days", "next year, {year}, isn't from 1600 to 2399 AD")
 }
 
-fn Years.first_and_last(self) -> (Year, Year) {
+// The first and last years that `--from` and `--to` select.
+fn CompareOptions.years(self) -> (Year, Year) {
   claim succeeds == ((@from else 1800) <= (@to else 2199))
 
   (first, last) = (@from else 1800, @to else 2199)
@@ -79,26 +81,35 @@ fn precision_for(minutes: Bool) -> Precision {
   if minutes { :minutes } else { :seconds }
 }
 
+// The first and last months that `--month` selects.
+fn selected_months(only: Month?) -> (Month, Month) { (only else 1, only else 12) }
+
 // Whether the text has the whole table for this month.
-spec fn has_table(text: [u8], year: Int, month: Int, precision: Precision) -> Bool {
+spec fn has_table(text: [u8], year: Int, month: Int, minutes: Bool) -> Bool {
   any tables.month_table(asked, used) returned drafted {
-    asked.year == year and asked.month == month and used == precision and text.contains(drafted)
+    asked.year == year
+      and asked.month == month
+      and (used == :minutes) == minutes
+      and text.contains(drafted)
   }
 }
 
-fn print_tables(year: Year, only: Month?, precision: Precision) {
+fn print_tables(year: Year, options: TableOptions) {
   claim if succeeds {
-    io.printed() is some(out)
-      and every month in (only else 1)..=(only else 12) { has_table(out, year, month, precision) }
+    io.printed() is some(out) and every month in (options.month else 1)..=(options.month else 12) {
+      has_table(out, year, month, options.minutes)
+    }
   }
 
-  first = only else 1
+  (first, last) = selected_months(options.month)
   var text = ""
-  for month in first..(only else 12) + 1 {
-    invariant every earlier in first..month { has_table(text.bytes, year, earlier, precision) }
+  for month in first..last + 1 {
+    invariant every earlier in first..month {
+      has_table(text.bytes, year, earlier, options.minutes)
+    }
 
     if month > first { text.add("\n") }
-    text.add(tables.month_table(YearMonth { year, month }, precision))
+    text.add(tables.month_table(YearMonth { year, month }, precision_for(options.minutes)))
   }
 
   io.write_stdout(text)
@@ -123,25 +134,25 @@ fn print_almanac(year: official.Year, options: AlmanacOptions) {
   // Not even one month is printed of a year that can't exist.
   claim before io.write_stdout(_) { 365 <= options.lengths.dates.sum() <= 366 }
 
-  months = official.months(year, options.starts, options.lengths)
-  wanted = months[(options.month else 1) - 1..(options.month else 12)]
+  (first, last) = selected_months(options.month)
+  wanted = official.months(year, options.starts, options.lengths)[first - 1..last]
   io.write_stdout(almanac.month_tables(wanted, precision_for(options.minutes)).join("\n"))
 }
 
 // Returns the exit code, which is 1 if the methods differ anywhere but at a close call.
-fn print_comparison(years: Years) -> u8 {
+fn print_comparison(options: CompareOptions) -> u8 {
   claim if succeeds {
     any Report.new(first, last) returned made {
-      first == (years.from else 1800)
-        and last == (years.to else 2199)
+      first == (options.from else 1800)
+        and last == (options.to else 2199)
         and io.printed() == made.text().bytes
         and result == if made.methods_agree() { 0 } else { 1 }
     }
   }
 
-  claim if succeeds and result == 0 { agree_in_years(years.from else 1800, years.to else 2199) }
+  claim if succeeds and result == 0 { agree_in_years(options.from else 1800, options.to else 2199) }
 
-  (from, to) = years.first_and_last()
+  (from, to) = options.years()
   report = Report(from, to)
   io.write_stdout(report.text())
   if report.methods_agree() { return 0 }
@@ -151,14 +162,14 @@ fn print_comparison(years: Years) -> u8 {
 fn run() -> u8 {
   match cli.read<Command>("lunar-days") {
     :table(year, options) => {
-      print_tables(year else next_year(), options.month, precision_for(options.minutes))
+      print_tables(year else next_year(), options)
       0
     }
     :almanac(year, options) => {
       print_almanac(year, options)
       0
     }
-    :compare(years) => print_comparison(years)
+    :compare(options) => print_comparison(options)
   }
 }
 
