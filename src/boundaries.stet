@@ -27,6 +27,12 @@ pub Span is Period {
 // The C module's moon didn't reach a boundary at anything like a real moon's pace.
 pub data NoBoundary { after: Time }
 
+pub NoBoundary is Shown {
+  fn text(self) -> LogLine {
+    "the C module's moon reaches no boundary near {clock.date(@after)}"
+  }
+}
+
 // Whether the moon's lead on the sun has come to this many twelves of degrees, and hasn't yet gone
 // half a circle further.
 spec fn has_gained(sky: Longitudes, twelves: Int) -> Bool {

@@ -179,14 +179,8 @@ fn main() -> u8 {
       cli.Error(usage) => cli.report(usage)
       Misplaced(wrong) => io.report(2, "lunar-days: {wrong}. Check YEAR, --starts and --lengths")
       WrongTotal(wrong) => io.report(2, "lunar-days: {wrong}. Check --lengths")
-      NoSankranti(lost) => io.report(
-        3,
-        "lunar-days: the C module's sun reaches no sankranti near {clock.date(lost.after)}",
-      )
-      NoBoundary(lost) => io.report(
-        3,
-        "lunar-days: the C module's moon reaches no boundary near {clock.date(lost.after)}",
-      )
+      NoSankranti(lost) => io.report(3, "lunar-days: {lost}")
+      NoBoundary(lost) => io.report(3, "lunar-days: {lost}")
       io.Error { reason: :closed, .. } => 141  // As after `| head`, which needs no message.
       io.Error(reason) => io.report(3, "lunar-days: output was lost: {reason}")
     }

@@ -122,7 +122,8 @@ test "a wrong command line prints no table" {
 }
 
 test "nothing is printed if the C module's moon is impossible" with Shop = SteadySky { pace: 0 } {
-  expect run_line("table 2028") == 3 and output() == "" and has_logged("no boundary")
+  expect run_line("table 2028") == 3 and output() == ""
+  expect Log.lines == ["lunar-days: the C module's moon reaches no boundary near 2027-12-30"]
 }
 
 test "a comparison succeeds if every difference is at a close call" {
@@ -240,7 +241,7 @@ test "a year that hasn't 365 or 366 dates is refused with its total, even for on
 test "no almanac is printed if the C module's sun stands still"
     with Shop = SteadySky { pace: 150 } {
   expect run_line("almanac 2082 {starts} {lengths}") == 3 and output() == ""
-  expect has_logged("no sankranti")
+  expect Log.lines == ["lunar-days: the C module's sun reaches no sankranti near 2025-04-01"]
 }
 
 test "the help tells of Bikram Sambat, --minutes and compare's default years" {

@@ -39,6 +39,12 @@ pub SunMonth is Period {
 // The C module's sun didn't reach a sankranti at anything like the real sun's pace.
 pub data NoSankranti { after: Time }
 
+pub NoSankranti is Shown {
+  fn text(self) -> LogLine {
+    "the C module's sun reaches no sankranti near {clock.date(@after)}"
+  }
+}
+
 // Whether an angle has come to this many thirties of degrees, and hasn't yet gone half a circle
 // further.
 spec fn has_reached(angle: Int, thirties: Int) -> Bool {
