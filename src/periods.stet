@@ -43,6 +43,7 @@ pub fn positions<P: Period>(run: [P], times: [Time]) -> List<Size> {
 
   var found = List<Size>(), at = 0
   for done, moment in times {
+    // Each search carries on from the last one's period, since the times are in order.
     invariant found.size == done and every i, each in found { is_position_of(each, run, times[i]) }
     invariant at == if done == 0 { 0 } else { found[done - 1] }
 
